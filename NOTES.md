@@ -1,0 +1,14 @@
+# Notes
+
+## Open questions about the spec
+- **Which strings survive compaction?** The spec doesn't say how the store finds out. Values are freely copied, so it can't track them. The caller hands over the ones to keep, and they're updated in place. Any other long string is then stale, even a copy of one that was kept.
+- **Bytes or characters?** The spec speaks of bytes and byte order, so a string is any bytes, and positions count bytes. A slice can cut a UTF-8 character in two.
+- **How is the length limited?** The spec gives no limit, but sixteen bytes have to hold the prefix, the length and the offset. The length gets 32 bits.
+
+## Rules that must always hold
+1. Strings compare and sort in ordinary byte order, even when they contain zero bytes.
+2. Any result of twelve bytes or fewer is inline, however it was made, and the same short text is always the same two words.
+3. Joining, slicing, trimming and changing case give the text that they would on plain bytes, and never change the text of a string that I already have.
+4. Compacting the store changes no surviving string's text, and keeps only the bytes that the survivors use.
+5. Comparing or sorting short strings never touches the store.
+6. A string that I left out of a compaction is never read as some other text.
