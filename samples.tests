@@ -1,0 +1,32 @@
+// Generated strings, and the check that every result has to pass.
+import ./twowords { Store, Strand }
+
+// Random bytes seldom tie or sit on an edge, so most of a sample comes from these.
+const awkward: [u8; 16] = [
+  0, 0, 0, 1, ' ', ' ', '\t', 'a', 'a', 'z', 'A', 'Z', '@', '{', 0x80, 0xff,
+]
+
+pub type Byte = awkward(u8) | zero | any_byte(u8)
+pub type SampleSize = Int where 0 <= it <= 30
+
+// A size is drawn for itself, so that both sides of twelve come up often.
+pub data Sample { size: SampleSize, pattern: List<Byte> }
+
+pub fn Sample.bytes(self) -> List<u8> {
+  List.filled_by(@size, i => {
+    if @pattern.is_empty() { return u8(0) }
+    match @pattern[i % @pattern.size] {
+      :awkward(pick) => awkward[pick % 16]
+      :zero => 0
+      :any_byte(byte) => byte
+    }
+  })
+}
+
+// Expects the right text, in the right form.
+pub fn expect_text(store: Store, s: Strand, expected: [u8]) {
+  expect store.bytes(s) == expected and s.size() == expected.size
+  expect s.is_inline() == (expected.size <= 12)
+  expect s.is_zero_padded()
+  expect s.prefix() == concat([expected, [0, 0, 0, 0]]).load_be32(0)
+}

@@ -1,0 +1,90 @@
+// The sixteen-byte value, and all that can be done with it without a store.
+//
+//              head                          tail
+//     inline   | bytes 0..4 | bytes 4..8   | bytes 8..12 | size |
+//     long     | bytes 0..4 | address high | address low | size |
+//
+// Each field has 32 bits, and the first byte is the most significant. An inline strand's unused
+// bytes are zero.
+
+internal const max_inline_size = 12
+internal const max_size = 0xffff_ffff
+
+const low_half: u64 = 0xffff_ffff
+
+internal type InlineSize = Int where 0 <= it <= max_inline_size
+internal type LongSize = Int where max_inline_size < it <= max_size
+
+// A string of bytes. It isn't Equal outside this package, since two long strands can have the same
+// text at different addresses.
+pub type Strand { head: u64, tail: u64 }
+
+pub fn Strand.empty() -> Strand { Strand { head: 0, tail: 0 } }
+
+// Makes a strand without a store, or returns none if there are more than twelve bytes.
+pub fn Strand.short(bytes: [u8]) -> Strand? {
+  claim (result is none) == (bytes.size > 12)
+
+  if bytes.size > max_inline_size { none } else { pack(bytes) }
+}
+
+// The number of bytes.
+pub inline fn Strand.size(self) -> Size { Int(@tail & low_half) }
+
+pub inline fn Strand.is_empty(self) -> Bool { @size() == 0 }
+
+// Whether the text is all in the value, so that it's good with any store and after any compaction.
+pub inline fn Strand.is_inline(self) -> Bool { @size() <= max_inline_size }
+
+// Makes an inline strand. Its loads overlap, so that no size needs a loop.
+internal inline fn pack(bytes: [u8]) -> Strand {
+  require bytes.size <= max_inline_size
+  tested claim result.size() == bytes.size and result.is_zero_padded()
+  tested claim result.unpack()[..bytes.size] == bytes
+
+  size = bytes.size
+  var head: u64 = 0, rest: u64 = 0
+  if size >= 8 {
+    head = bytes.load_be64(0)
+    rest = (u64(bytes.load_be32(size - 4)) << 32) <<% (8 * (12 - size))
+  } else if size >= 4 {
+    head = (u64(bytes.load_be32(0)) << 32) | (u64(bytes.load_be32(size - 4)) <<% (8 * (8 - size)))
+  } else if size > 0 {
+    head =
+      at_byte(bytes[0], 0) | at_byte(bytes[size / 2], size / 2) | at_byte(bytes[size - 1], size - 1)
+  }
+
+  Strand { head, tail: rest | u64(size) }
+}
+
+inline fn at_byte(byte: u8, at: Int) -> u64 { u64(byte) <<% (56 - 8 * at) }
+
+// Returns the value's sixteen bytes, which for an inline strand begin with its text.
+internal inline fn Strand.unpack(self) -> [u8; 16] {
+  var bytes = [u8(0); 16]
+  bytes.store_be64(0, @head)
+  bytes.store_be64(8, @tail)
+  bytes
+}
+
+// Makes a long strand, given its first four bytes as a big-endian number.
+internal inline fn long(prefix: u32, address: Int, size: LongSize) -> Strand {
+  require address >= 0
+  claim result.prefix() == prefix and result.address() == address and result.size() == size
+
+  Strand {
+    head: (u64(prefix) << 32) | (u64(address) >> 32),
+    tail: (u64(address) <<% 32) | u64(size),
+  }
+}
+
+// The first four bytes, padded with zeros, as a big-endian number.
+internal inline fn Strand.prefix(self) -> u32 { u32(@head >> 32) }
+
+// Where a long strand's text starts in its store.
+internal inline fn Strand.address(self) -> Int { Int.wrap((@head <<% 32) | (@tail >> 32)) }
+
+// Whether an inline strand's unused bytes are zero, so that its text has just one form.
+internal fn Strand.is_zero_padded(self) -> Bool {
+  not @is_inline() or @unpack()[@size()..max_inline_size].all(byte => byte == 0)
+}
