@@ -27,6 +27,7 @@ pub fn Sample.bytes(self) -> List<u8> {
 pub fn expect_text(store: Store, s: Strand, expected: [u8]) {
   expect store.bytes(s) == expected and s.size() == expected.size
   expect s.is_inline() == (expected.size <= 12)
-  expect s.is_zero_padded()
+  expect store.holds(s)
+  if expected.size <= 12 { expect s.unpack()[expected.size..12].all(byte => byte == 0) }
   expect s.prefix() == concat([expected, [0, 0, 0, 0]]).load_be32(0)
 }

@@ -5,7 +5,10 @@
 //     long     | bytes 0..4 | address high | address low | size |
 //
 // Each field has 32 bits, and the first byte is the most significant. An inline strand's unused
-// bytes are zero.
+// bytes are zero, and its size comes last. So as 128-bit numbers, inline strands are in byte order:
+// padding can only tie with real zero bytes, and then the size puts the shorter string first.
+
+import u128 { U128 }
 
 internal const max_inline_size = 12
 internal const max_size = 0xffff_ffff
@@ -18,6 +21,8 @@ internal type LongSize = Int where max_inline_size < it <= max_size
 // A string of bytes. It isn't Equal outside this package, since two long strands can have the same
 // text at different addresses.
 pub type Strand { head: u64, tail: u64 }
+  // The unused bytes are zero, so a short text has just one form.
+  claim every i in 0..12 { i < @size() or @byte(i) == 0 }
 
 pub fn Strand.empty() -> Strand { Strand { head: 0, tail: 0 } }
 
@@ -39,8 +44,8 @@ pub inline fn Strand.is_inline(self) -> Bool { @size() <= max_inline_size }
 // Makes an inline strand. Its loads overlap, so that no size needs a loop.
 internal inline fn pack(bytes: [u8]) -> Strand {
   require bytes.size <= max_inline_size
-  tested claim result.size() == bytes.size and result.is_zero_padded()
-  tested claim result.unpack()[..bytes.size] == bytes
+  claim result.size() == bytes.size
+  claim every i in 0..12 { i >= bytes.size or result.byte(i) == bytes[i] } by { cases bytes.size }
 
   size = bytes.size
   var head: u64 = 0, rest: u64 = 0
@@ -84,7 +89,19 @@ internal inline fn Strand.prefix(self) -> u32 { u32(@head >> 32) }
 // Where a long strand's text starts in its store.
 internal inline fn Strand.address(self) -> Int { Int.wrap((@head <<% 32) | (@tail >> 32)) }
 
-// Whether an inline strand's unused bytes are zero, so that its text has just one form.
-internal fn Strand.is_zero_padded(self) -> Bool {
-  not @is_inline() or @unpack()[@size()..max_inline_size].all(byte => byte == 0)
+// Whether the strands' order as numbers is their byte order.
+internal inline fn words_decide(a: Strand, b: Strand) -> Bool {
+  (a.is_inline() & b.is_inline()) | (a.prefix() != b.prefix())
+}
+
+// Compares two strands as 128-bit numbers.
+internal inline fn words_less(a: Strand, b: Strand) -> Bool {
+  U128 { high: a.head, low: a.tail }.less(U128 { high: b.head, low: b.tail })
+}
+
+// Returns one of the first twelve bytes of the value. The claims use this to say what the text is.
+internal fn Strand.byte(self, at: Int) -> u8 {
+  require 0 <= at < 12
+
+  if at < 8 { u8.wrap(@head >> (56 - 8 * at)) } else { u8.wrap(@tail >> (120 - 8 * at)) }
 }

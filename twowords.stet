@@ -20,6 +20,8 @@ TooLong is Shown {
   fn text(self) -> Text { "a string of {@size} bytes is over the limit of {max_size}" }
 }
 
+pub type Order = less | equal | greater
+
 // Holds the text of long strands. Use a long strand only with the store that made it.
 pub type Store { buffer: List<u8> }
 
@@ -28,10 +30,18 @@ pub fn Store.new() -> Store { Store { buffer: [] } }
 // The number of bytes in the store.
 pub fn Store.size(self) -> Size { @buffer.size }
 
+// Whether a strand can be read with this store. That's usually false for a long strand from another
+// store, but can be true by chance.
+pub fn Store.holds(self, s: Strand) -> Bool {
+  if s.is_inline() { return true }
+  start = s.address()
+  0 <= start <= @buffer.size - s.size() and @buffer.load_be32(start) == s.prefix()
+}
+
 // Makes a strand from bytes or text. The store only grows if there are more than twelve bytes.
 pub fn Store.add(edit self, bytes: [u8]) -> Strand fails TooLong {
   claim fails == (bytes.size > max_size)
-  tested claim if succeeds { @bytes(result) == bytes and result.is_zero_padded() }
+  tested claim if succeeds { @bytes(result) == bytes and @holds(result) }
 
   if bytes.size <= max_inline_size { return strand.pack(bytes) }
   if bytes.size > max_size { fail TooLong { size: bytes.size } }
@@ -54,6 +64,37 @@ pub fn Store.bytes(self, s: Strand) -> List<u8> { @with_bytes(s, bytes => bytes.
 
 // Returns a copy of a strand's text, or none if it isn't valid UTF-8.
 pub fn Store.text(self, s: Strand) -> Text? { @bytes(s).into_text() }
+
+// Whether two strands have the same text.
+pub inline fn Store.equals(self, a: Strand, b: Strand) -> Bool {
+  claim if a.is_inline() or b.is_inline() { Store.stored never called }
+  tested claim if @holds(a) and @holds(b) { result == (@bytes(a) == @bytes(b)) }
+
+  if a == b { return true }
+  if a.is_inline() | (a.size() != b.size()) | (a.prefix() != b.prefix()) { return false }
+  @stored(a) == @stored(b)
+}
+
+// Whether `a` comes before `b` in byte order.
+pub inline fn Store.less(self, a: Strand, b: Strand) -> Bool {
+  claim if a.is_inline() and b.is_inline() { Store.stored never called }
+  claim if a.prefix() != b.prefix() { Store.stored never called }
+  tested claim if @holds(a) and @holds(b) { result == (@bytes(a) < @bytes(b)) }
+
+  if strand.words_decide(a, b) { strand.words_less(a, b) } else { @less_by_text(a, b) }
+}
+
+// Says how `a` stands to `b` in byte order.
+pub inline fn Store.compare(self, a: Strand, b: Strand) -> Order {
+  claim if a.is_inline() and b.is_inline() { Store.stored never called }
+  claim (result == :less) == @less(a, b)
+
+  if @less(a, b) { :less } else if @equals(a, b) { :equal } else { :greater }
+}
+
+fn Store.less_by_text(self, a: Strand, b: Strand) -> Bool {
+  @with_bytes(a, left => @with_bytes(b, right => left < right))
+}
 
 // Returns a long strand's text.
 inline fn Store.stored(self, s: Strand) -> [u8] {

@@ -25,3 +25,43 @@ test "bytes that aren't UTF-8 have no text" {
 }
 
 expect Strand.short("") == Strand.empty() and Strand.empty().is_empty()
+
+// Byte order, written from its definition.
+fn plain_order(a: [u8], b: [u8]) -> Order {
+  for i in 0..min(a.size, b.size) {
+    if a[i] != b[i] {
+      return if a[i] < b[i] { :less } else { :greater }
+    }
+  }
+
+  if a.size < b.size { :less } else if a.size == b.size { :equal } else { :greater }
+}
+
+fn expect_byte_order(a: [u8], b: [u8]) {
+  var store = Store.new()
+  (left, right) = (store.add(a), store.add(b))
+  order = plain_order(a, b)
+  expect store.compare(left, right) == order
+  expect store.less(left, right) == (order == :less)
+  expect store.less(right, left) == (order == :greater)
+  expect store.equals(left, right) == (order == :equal)
+}
+
+test "strands compare in byte order" (shared: Sample, a: Sample, b: Sample) {
+  expect_byte_order(a.bytes(), b.bytes())
+  start = shared.bytes()
+  expect_byte_order(start, start + a.bytes())
+  expect_byte_order(start + a.bytes(), start + b.bytes())
+}
+
+test "zero bytes aren't mistaken for padding, at any size or position" {
+  for a_size in 0..=14 {
+    for b_size in 0..=14 {
+      zeros = List.filled(a_size, u8(0))
+      expect_byte_order(zeros, List.filled(b_size, u8(0)))
+      for at in 0..b_size {
+        expect_byte_order(zeros, List.filled_by(b_size, i => if i == at { u8(0x80) } else { 0 }))
+      }
+    }
+  }
+}
