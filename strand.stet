@@ -14,6 +14,7 @@ internal const max_inline_size = 12
 internal const max_size = 0xffff_ffff
 
 const low_half: u64 = 0xffff_ffff
+const all_text_bits: i128 = (1 << 96) - 1
 
 internal type InlineSize = Int where 0 <= it <= max_inline_size
 internal type LongSize = Int where max_inline_size < it <= max_size
@@ -99,9 +100,57 @@ internal inline fn words_less(a: Strand, b: Strand) -> Bool {
   U128 { high: a.head, low: a.tail }.less(U128 { high: b.head, low: b.tail })
 }
 
+// Returns the bytes `from..to` of an inline strand.
+internal inline fn slice(s: Strand, from: InlineSize, to: InlineSize) -> Strand {
+  require from <= to
+  claim result.size() == to - from
+  tested claim every i in 0..12 { i >= to - from or result.byte(i) == s.byte(from + i) }
+
+  kept = s.text_bits() & ~(all_text_bits >> (8 * to))
+  from_text_bits(kept <<% (8 * from), to - from)
+}
+
+// Joins two strands whose text fits in one inline strand.
+internal inline fn join(a: Strand, b: Strand) -> Strand {
+  require a.size() + b.size() <= max_inline_size
+  claim result.size() == a.size() + b.size()
+  tested claim every i in 0..12 {
+    result.byte(i) == if i < a.size() { a.byte(i) } else { b.byte(i - a.size()) }
+  }
+
+  from_text_bits(a.text_bits() | (b.text_bits() >> (8 * a.size())), a.size() + b.size())
+}
+
+// An inline strand's twelve bytes, as one 96-bit number.
+inline fn Strand.text_bits(self) -> i128 { (i128(@head) << 32) | i128(@tail >> 32) }
+
+// Makes an inline strand from the low 96 bits.
+inline fn from_text_bits(bits: i128, size: InlineSize) -> Strand {
+  proved require every i in 0..12 { i < size or byte_of(bits, i) == 0 }
+  claim result.size() == size
+
+  head = u64.wrap(bits >> 32)
+  tail = (u64.wrap(bits) <<% 32) | u64(size)
+  prove (tail & low_half) == size by bits
+  prove every i in 0..12 { word_byte(head, tail, i) == byte_of(bits, i) } by bits
+  Strand { head, tail }
+}
+
+fn byte_of(bits: i128, at: Int) -> u8 {
+  require 0 <= at < 12
+
+  u8.wrap(bits >> (88 - 8 * at))
+}
+
 // Returns one of the first twelve bytes of the value. The claims use this to say what the text is.
 internal fn Strand.byte(self, at: Int) -> u8 {
   require 0 <= at < 12
 
-  if at < 8 { u8.wrap(@head >> (56 - 8 * at)) } else { u8.wrap(@tail >> (120 - 8 * at)) }
+  word_byte(@head, @tail, at)
+}
+
+fn word_byte(head: u64, tail: u64, at: Int) -> u8 {
+  require 0 <= at < 12
+
+  if at < 8 { u8.wrap(head >> (56 - 8 * at)) } else { u8.wrap(tail >> (120 - 8 * at)) }
 }

@@ -96,6 +96,62 @@ fn Store.less_by_text(self, a: Strand, b: Strand) -> Bool {
   @with_bytes(a, left => @with_bytes(b, right => left < right))
 }
 
+// Returns the bytes `from..to`. A long result shares its text with `s`, so nothing is added to the
+// store, and the time doesn't depend on the size.
+pub inline fn Store.slice(self, s: Strand, from: Int, to: Int) -> Strand {
+  require 0 <= from <= to <= s.size()
+  claim result.size() == to - from
+  claim if s.is_inline() { Store.stored never called }
+  tested claim if @holds(s) { @bytes(result) == @bytes(s)[from..to] and @holds(result) }
+
+  if s.is_inline() { return strand.slice(s, from, to) }
+  part = @stored(s)[from..to]
+  if part.size <= max_inline_size { return strand.pack(part) }
+  strand.long(part.load_be32(0), s.address() + from, part.size)
+}
+
+// Returns the text of `a` followed by that of `b`. If `a` is the last thing in the store, only `b`
+// is copied, so building up one string takes linear time.
+pub inline fn Store.join(edit self, a: Strand, b: Strand) -> Strand fails TooLong {
+  claim fails == (a.size() + b.size() > max_size)
+  claim if succeeds { result.size() == a.size() + b.size() }
+  claim if fails or a.size() + b.size() <= 12 { identical(self, old self) }
+  tested claim if succeeds and (old self).holds(a) and (old self).holds(b) {
+    @bytes(result) == (old self).bytes(a) + (old self).bytes(b) and @holds(result)
+  }
+
+  size = a.size() + b.size()
+  if size <= max_inline_size { return strand.join(a, b) }
+  if size > max_size { fail TooLong { size } }
+  @join_long(a, b)
+}
+
+fn Store.join_long(edit self, a: Strand, b: Strand) -> Strand {
+  require max_inline_size < a.size() + b.size() <= max_size
+
+  if a.is_empty() { return b }
+  if b.is_empty() { return a }
+
+  if a.is_inline() or a.address() + a.size() != @buffer.size { @append(a) }
+  @append(b)
+  size = a.size() + b.size()
+  @strand_at(@buffer.size - size, size)
+}
+
+// Copies a strand's text to the end of the buffer.
+inline fn Store.append(edit self, s: Strand) {
+  end = @buffer.size
+  if s.is_inline() {
+    // Sixteen bytes are two moves, which is quicker than a copy of any other size.
+    @buffer.extend(s.unpack())
+    @buffer.truncate(end + s.size())
+  } else {
+    start = s.address()
+    @buffer.grow_by(s.size(), 0)
+    @buffer.copy_items(start, end, s.size())
+  }
+}
+
 // Returns a long strand's text.
 inline fn Store.stored(self, s: Strand) -> [u8] {
   start = s.address()

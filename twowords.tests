@@ -65,3 +65,58 @@ test "zero bytes aren't mistaken for padding, at any size or position" {
     }
   }
 }
+
+test "every slice has the right bytes, and is inline if it's short" (sample: Sample) {
+  bytes = sample.bytes()
+  var store = Store.new()
+  _ = store.add("something that was there before")
+  s = store.add(bytes)
+  for from in 0..=bytes.size {
+    for to in from..=bytes.size {
+      expect_text(store, store.slice(s, from, to), bytes[from..to])
+    }
+  }
+}
+
+test "a join has the bytes of both, and leaves both alone" (a: Sample, b: Sample) {
+  var store = Store.new()
+  (left, right) = (store.add(a.bytes()), store.add(b.bytes()))
+  backward = store.join(right, left)
+  forward = store.join(left, right)
+  doubled = store.join(forward, forward)
+  expect_text(store, backward, b.bytes() + a.bytes())
+  expect_text(store, forward, a.bytes() + b.bytes())
+  expect_text(store, doubled, (a.bytes() + b.bytes()).repeat(2))
+  expect_text(store, left, a.bytes())
+  expect_text(store, right, b.bytes())
+}
+
+test "cutting a string anywhere and joining the halves gives it back" {
+  for size in 0..=26 {
+    text = "abcdefghijklmnopqrstuvwxyz"[..size]
+    for at in 0..=size {
+      var store = Store.new()
+      s = store.add(text)
+      joined = store.join(store.slice(s, 0, at), store.slice(s, at, size))
+      expect_text(store, joined, text)
+    }
+  }
+}
+
+test "building up one string copies each piece once" {
+  var store = Store.new(), s = Strand.empty()
+  piece = store.add("abc")
+  for _ in 0..200 { s = store.join(s, piece) }
+  expect store.text(s) == "abc".repeat(200) and store.size() == 600
+}
+
+// The size is checked before any text is read, so the strand needn't have any.
+test "a join that's too long fails, and adds nothing" {
+  var store = Store.new()
+  huge = strand.long(0, 0, max_size)
+  one = store.add("x")
+  expect store.join(huge, one) fails TooLong { size: 4_294_967_296 }
+  expect store.size() == 0
+  expect "{TooLong { size: 1 << 32 }}"
+    == "a string of 4294967296 bytes is over the limit of 4294967295"
+}
