@@ -9,6 +9,7 @@
 // padding can only tie with real zero bytes, and then the size puts the shorter string first.
 
 import u128 { U128 }
+import ./lanes
 
 internal const max_inline_size = 12
 internal const max_size = 0xffff_ffff
@@ -121,6 +122,17 @@ internal inline fn join(a: Strand, b: Strand) -> Strand {
   from_text_bits(a.text_bits() | (b.text_bits() >> (8 * a.size())), a.size() + b.size())
 }
 
+// Returns where an inline strand's text starts and ends, without the whitespace around it. If it's
+// all whitespace, both are 0.
+internal inline fn trimmed_range(s: Strand) -> (InlineSize, InlineSize) {
+  require s.is_inline()
+
+  spaces = u32(lanes.space_bits(s.head)) | (u32(lanes.space_bits(s.tail)) << 8)
+  others = ~spaces & ((u32(1) << s.size()) - 1)
+  end = 32 - others.leading_zeros()
+  (min(others.trailing_zeros(), end), end)
+}
+
 // An inline strand's twelve bytes, as one 96-bit number.
 inline fn Strand.text_bits(self) -> i128 { (i128(@head) << 32) | i128(@tail >> 32) }
 
@@ -152,5 +164,5 @@ internal fn Strand.byte(self, at: Int) -> u8 {
 fn word_byte(head: u64, tail: u64, at: Int) -> u8 {
   require 0 <= at < 12
 
-  if at < 8 { u8.wrap(head >> (56 - 8 * at)) } else { u8.wrap(tail >> (120 - 8 * at)) }
+  if at < 8 { lanes.lane(head, at) } else { lanes.lane(tail, at - 8) }
 }

@@ -110,6 +110,37 @@ pub inline fn Store.slice(self, s: Strand, from: Int, to: Int) -> Strand {
   strand.long(part.load_be32(0), s.address() + from, part.size)
 }
 
+// Removes ASCII whitespace from both ends: spaces, tabs, line feeds, form feeds and carriage
+// returns. The result is a slice of `s`.
+pub inline fn Store.trim(self, s: Strand) -> Strand {
+  tested claim if @holds(s) { @bytes(result) == @bytes(s).trim() }
+
+  (from, to) = @trimmed_range(s)
+  @slice(s, from, to)
+}
+
+// Removes ASCII whitespace from the start.
+pub inline fn Store.trim_start(self, s: Strand) -> Strand {
+  tested claim if @holds(s) { @bytes(result) == @bytes(s).trim_start() }
+
+  (from, to) = @trimmed_range(s)
+  if from == to { Strand.empty() } else { @slice(s, from, s.size()) }
+}
+
+// Removes ASCII whitespace from the end.
+pub inline fn Store.trim_end(self, s: Strand) -> Strand {
+  tested claim if @holds(s) { @bytes(result) == @bytes(s).trim_end() }
+
+  (_, to) = @trimmed_range(s)
+  @slice(s, 0, to)
+}
+
+inline fn Store.trimmed_range(self, s: Strand) -> (Size, Size) {
+  if s.is_inline() { return strand.trimmed_range(s) }
+  left = @stored(s).trim_end()
+  (left.size - left.trim_start().size, left.size)
+}
+
 // Returns the text of `a` followed by that of `b`. If `a` is the last thing in the store, only `b`
 // is copied, so building up one string takes linear time.
 pub inline fn Store.join(edit self, a: Strand, b: Strand) -> Strand fails TooLong {

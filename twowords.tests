@@ -120,3 +120,30 @@ test "a join that's too long fails, and adds nothing" {
   expect "{TooLong { size: 1 << 32 }}"
     == "a string of 4294967296 bytes is over the limit of 4294967295"
 }
+
+fn expect_trimmed(bytes: [u8]) {
+  var store = Store.new()
+  s = store.add(bytes)
+  expect_text(store, store.trim(s), bytes.trim())
+  expect_text(store, store.trim_start(s), bytes.trim_start())
+  expect_text(store, store.trim_end(s), bytes.trim_end())
+}
+
+test "trimming agrees with trimming plain bytes" (before: u8, sample: Sample, after: u8) {
+  expect_trimmed(concat([" ".repeat(before % 8), sample.bytes(), "\n".repeat(after % 8)]))
+}
+
+test "only whitespace is trimmed, at any size" {
+  for byte in 0..256 {
+    for size in [1, 8, 9, 12, 13] { expect_trimmed(List.filled(size, u8(byte))) }
+  }
+}
+
+test "one byte is found anywhere in whitespace, even a zero" {
+  kept = each(u8(0), 'x')
+  for size in 1..=14 {
+    for at in 0..size {
+      expect_trimmed(List.filled_by(size, i => if i == at { kept } else { ' ' }))
+    }
+  }
+}
