@@ -133,6 +133,16 @@ internal inline fn trimmed_range(s: Strand) -> (InlineSize, InlineSize) {
   (min(others.trailing_zeros(), end), end)
 }
 
+// Puts an inline strand's letters in one case. Its size and padding aren't letters, so need no
+// mask.
+internal inline fn to_case(s: Strand, case: lanes.Case) -> Strand {
+  require s.is_inline()
+  claim result.size() == s.size()
+  claim every i in 0..12 { result.byte(i) == lanes.byte_in_case(s.byte(i), case) }
+
+  Strand { head: lanes.to_case(s.head, case), tail: lanes.to_case(s.tail, case) }
+}
+
 // An inline strand's twelve bytes, as one 96-bit number.
 inline fn Strand.text_bits(self) -> i128 { (i128(@head) << 32) | i128(@tail >> 32) }
 

@@ -3,6 +3,7 @@
 
 pub module
 
+import ./lanes
 import ./strand
 
 pub type Strand = strand.Strand
@@ -167,6 +168,35 @@ fn Store.join_long(edit self, a: Strand, b: Strand) -> Strand {
   @append(b)
   size = a.size() + b.size()
   @strand_at(@buffer.size - size, size)
+}
+
+// Changes A to Z into a to z, and leaves all other bytes. A long strand is copied only if it
+// changes.
+pub inline fn Store.lower_ascii(edit self, s: Strand) -> Strand {
+  claim result.size() == s.size()
+  tested claim if (old self).holds(s) { @bytes(result) == (old self).bytes(s).lower_ascii() }
+
+  if s.is_inline() { strand.to_case(s, :lower) } else { @long_to_case(s, :lower) }
+}
+
+// Changes a to z into A to Z, and leaves all other bytes. A long strand is copied only if it
+// changes.
+pub inline fn Store.upper_ascii(edit self, s: Strand) -> Strand {
+  claim result.size() == s.size()
+  tested claim if (old self).holds(s) { @bytes(result) == (old self).bytes(s).upper_ascii() }
+
+  if s.is_inline() { strand.to_case(s, :upper) } else { @long_to_case(s, :upper) }
+}
+
+// Other strands may share the text, so it's never changed where it is.
+inline fn Store.long_to_case(edit self, s: Strand, case: lanes.Case) -> Strand {
+  require not s.is_inline()
+
+  if lanes.is_in_case(@stored(s), case) { return s }
+  start = @buffer.size
+  @append(s)
+  lanes.change_case(edit @buffer[start..], case)
+  @strand_at(start, s.size())
 }
 
 // Copies a strand's text to the end of the buffer.

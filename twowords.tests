@@ -147,3 +147,35 @@ test "one byte is found anywhere in whitespace, even a zero" {
     }
   }
 }
+
+fn expect_cases(bytes: [u8]) {
+  var store = Store.new()
+  s = store.add(bytes)
+  (lower, upper) = (store.lower_ascii(s), store.upper_ascii(s))
+  expect_text(store, lower, bytes.lower_ascii())
+  expect_text(store, upper, bytes.upper_ascii())
+  expect_text(store, s, bytes)
+}
+
+test "changing case agrees with plain bytes" (sample: Sample) { expect_cases(sample.bytes()) }
+
+test "only plain letters change case" {
+  for byte in 0..256 {
+    for size in [12, 13] { expect_cases(List.filled(size, u8(byte))) }
+  }
+}
+
+test "one letter changes case wherever it is" {
+  letter = each(u8('q'), 'Q')
+  for size in 1..=25 {
+    for at in 0..size {
+      expect_cases(List.filled_by(size, i => if i == at { letter } else { '-' }))
+    }
+  }
+}
+
+test "a long strand that's already in that case isn't copied" {
+  var store = Store.new()
+  s = store.add("already in lower case")
+  expect store.lower_ascii(s) == s and store.size() == s.size()
+}
