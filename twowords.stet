@@ -3,6 +3,7 @@
 
 pub module
 
+import sorted
 import ./lanes
 import ./strand
 
@@ -95,6 +96,62 @@ pub inline fn Store.compare(self, a: Strand, b: Strand) -> Order {
 
 fn Store.less_by_text(self, a: Strand, b: Strand) -> Bool {
   @with_bytes(a, left => @with_bytes(b, right => left < right))
+}
+
+// Sorts strands into byte order. Equal long strands may change places. The store is only read for a
+// long strand that starts with the same four bytes as another strand.
+pub fn Store.sort(self, edit strands: [Strand]) {
+  claim if (old strands).all(s => s.is_inline()) { Store.stored never called }
+  tested claim is_permutation(strands, old strands)
+  tested claim if (old strands).all(s => @holds(s)) {
+    every i in 1..strands.size { @bytes(strands[i - 1]) <= @bytes(strands[i]) }
+  }
+
+  if strands.all(s => s.is_inline()) {
+    sort_inline(edit strands)
+  } else {
+    @sort_mixed(edit strands)
+  }
+}
+
+fn sort_inline(edit strands: [Strand]) { sorted.sort_unstable(edit strands, strand.words_less) }
+
+// Sorts the two kinds apart and merges them, so that a few long strands don't slow the short ones.
+fn Store.sort_mixed(self, edit strands: [Strand]) {
+  var longs = List<Strand>(), shorts = 0
+  for i in 0..strands.size {
+    s = strands[i]
+    if s.is_inline() {
+      strands[shorts] = s
+      shorts += 1
+    } else {
+      longs.push(s)
+    }
+  }
+
+  sort_inline(edit strands[..shorts])
+  @sort_long(edit longs)
+
+  // Merging from the back never overwrites a short strand that's still to be moved.
+  for longs_left, last_long in reverse longs {
+    while shorts > 0 and @less(last_long, strands[shorts - 1]) {
+      strands[shorts + longs_left] = strands[shorts - 1]
+      shorts -= 1
+    }
+
+    strands[shorts + longs_left] = last_long
+  }
+}
+
+// Sorts by prefix, and then sorts each run that shares a prefix by its text.
+fn Store.sort_long(self, edit strands: [Strand]) {
+  strands.sort_by_int(s => s.prefix())
+  var start = 0
+  for end in 1..=strands.size {
+    if end < strands.size and strands[end].prefix() == strands[start].prefix() { continue }
+    if end - start > 1 { strands[start..end].sort_by(s => @stored(s)) }
+    start = end
+  }
 }
 
 // Returns the bytes `from..to`. A long result shares its text with `s`, so nothing is added to the

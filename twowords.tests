@@ -179,3 +179,24 @@ test "a long strand that's already in that case isn't copied" {
   s = store.add("already in lower case")
   expect store.lower_ascii(s) == s and store.size() == s.size()
 }
+
+test "sorting agrees with sorting plain bytes" (shared: Sample, samples: List<(Bool, Sample)>) {
+  texts = samples.map(((is_shared, sample)) => {
+    if is_shared { shared.bytes().first_items(6) + sample.bytes() } else { sample.bytes() }
+  })
+
+  var store = Store.new()
+  var strands = texts.map(text => store.add(text))
+  store.sort(edit strands)
+  expect strands.map(s => store.bytes(s)) == texts.sorted()
+}
+
+test "long strands with different prefixes are sorted without the store" {
+  var store = Store.new()
+  texts: List<Text> = ["pears, by the dozen", "fig", "apples, by the crate", "plum"]
+  var strands = texts.map(text => store.add(text))
+
+  // Reading a long strand from an empty store would panic.
+  Store.new().sort(edit strands)
+  expect strands.filter_map(s => store.text(s)) == texts.sorted()
+}
