@@ -6,6 +6,7 @@ pub module
 import sorted
 import ./lanes
 import ./strand
+import ./survivors { Marks, Moves }
 
 pub type Strand = strand.Strand
 
@@ -14,6 +15,8 @@ pub const max_inline_size = strand.max_inline_size
 
 // The most bytes in one strand, since its size has 32 bits. A store can hold more in all.
 pub const max_size = strand.max_size
+
+const not_held = "this strand was left out of a compaction, or is from another store"
 
 // A result would have had more than max_size bytes.
 pub data TooLong { size: Int }
@@ -25,19 +28,25 @@ TooLong is Shown {
 pub type Order = less | equal | greater
 
 // Holds the text of long strands. Use a long strand only with the store that made it.
-pub type Store { buffer: List<u8> }
+pub type Store {
+  buffer: List<u8>,
 
-pub fn Store.new() -> Store { Store { buffer: [] } }
+  // The address of the buffer's first byte. A compaction moves it past every address that has been
+  // given out, so a strand that was left out can never be mistaken for one that's in the buffer.
+  base: Int,
+} where base >= 0
+
+pub fn Store.new() -> Store { Store { buffer: [], base: 0 } }
 
 // The number of bytes in the store.
 pub fn Store.size(self) -> Size { @buffer.size }
 
-// Whether a strand can be read with this store. That's usually false for a long strand from another
-// store, but can be true by chance.
+// Whether a strand can be read with this store. That's false for a long strand that was left out of
+// a compaction. For one from another store it's usually false, but can be true by chance.
 pub fn Store.holds(self, s: Strand) -> Bool {
   if s.is_inline() { return true }
-  start = s.address()
-  0 <= start <= @buffer.size - s.size() and @buffer.load_be32(start) == s.prefix()
+  start = locate(s, @base, @buffer.size) else return false
+  @buffer.load_be32(start) == s.prefix()
 }
 
 // Makes a strand from bytes or text. The store only grows if there are more than twelve bytes.
@@ -221,7 +230,7 @@ fn Store.join_long(edit self, a: Strand, b: Strand) -> Strand {
   if a.is_empty() { return b }
   if b.is_empty() { return a }
 
-  if a.is_inline() or a.address() + a.size() != @buffer.size { @append(a) }
+  if a.is_inline() or @start_of(a) + a.size() != @buffer.size { @append(a) }
   @append(b)
   size = a.size() + b.size()
   @strand_at(@buffer.size - size, size)
@@ -256,6 +265,67 @@ inline fn Store.long_to_case(edit self, s: Strand, case: lanes.Case) -> Strand {
   @strand_at(start, s.size())
 }
 
+// Drops all the text that these strands don't use, and updates them in place. Strands that shared
+// text still share it. Every other long strand is then stale, even a copy of one of these, and
+// reading its text panics. If your strands aren't in one list, use `compact_with`.
+pub fn Store.compact(edit self, edit strands: [Strand]) {
+  tested claim @size() <= (old self).size()
+  tested claim if (old strands).all(s => (old self).holds(s)) {
+    every i, s in strands {
+      @holds(s) and @bytes(s) == (old self).bytes((old strands)[i])
+    }
+  }
+
+  @compact_with((edit keeper) => {
+    for edit s in strands { keeper.keep(edit s) }
+  })
+}
+
+// Compacts the store for strands that are anywhere in your data. `walk` has to call `keep` on each
+// one that should survive. It's called twice, first to find them and then to update them.
+pub fn Store.compact_with(edit self, walk: fn(edit Keeper)) {
+  old_size = @buffer.size
+  var finder = Keeper { base: @base, old_size, pass: :finding(Marks.new(old_size)) }
+  walk(edit finder)
+  :finding(marks) = take finder.pass else panic("a keeper stays in its pass")
+
+  moves = marks.into_moves()
+  moves.apply(edit @buffer)
+  @buffer.shrink_to_fit()
+
+  var mover = Keeper { base: @base, old_size, pass: :moving(moves) }
+  @base += old_size
+  walk(edit mover)
+}
+
+// What `compact_with` lends to its closure. Its base and size are the store's before the
+// compaction.
+pub unique type Keeper { base: Int, old_size: Size, pass: Pass }
+
+type Pass = finding(Marks) | moving(Moves)
+
+// Has a strand survive the compaction.
+pub inline fn Keeper.keep(edit self, edit s: Strand) {
+  if s.is_inline() { return }
+  new_base = @base + @old_size
+  match edit @pass {
+    :finding(marks) => {
+      start = locate(s, @base, @old_size) else panic(not_held)
+      marks.mark(start, start + s.size())
+    }
+    :moving(moves) => {
+      if s.address() >= new_base { return }  // The walk has already been here.
+      start = locate(s, @base, @old_size) else panic(not_held)
+      new_start = moves.new_position(start)
+      if moves.new_position(start + s.size()) - new_start != s.size() {
+        panic("the second walk kept a strand that the first one didn't")
+      }
+
+      s = strand.long(s.prefix(), new_base + new_start, s.size())
+    }
+  }
+}
+
 // Copies a strand's text to the end of the buffer.
 inline fn Store.append(edit self, s: Strand) {
   end = @buffer.size
@@ -264,7 +334,7 @@ inline fn Store.append(edit self, s: Strand) {
     @buffer.extend(s.unpack())
     @buffer.truncate(end + s.size())
   } else {
-    start = s.address()
+    start = @start_of(s)
     @buffer.grow_by(s.size(), 0)
     @buffer.copy_items(start, end, s.size())
   }
@@ -272,11 +342,21 @@ inline fn Store.append(edit self, s: Strand) {
 
 // Returns a long strand's text.
 inline fn Store.stored(self, s: Strand) -> [u8] {
-  start = s.address()
+  start = @start_of(s)
   @buffer[start..start + s.size()]
+}
+
+inline fn Store.start_of(self, s: Strand) -> Size {
+  locate(s, @base, @buffer.size) else panic(not_held)
+}
+
+// Returns where a long strand's text starts in a buffer, or none if its address is outside it.
+inline fn locate(s: Strand, base: Int, buffer_size: Size) -> Size? {
+  if s.address() < base or s.address() - base > buffer_size - s.size() { return none }
+  s.address() - base
 }
 
 // Returns the long strand for bytes that are already in the buffer.
 inline fn Store.strand_at(self, start: Size, size: strand.LongSize) -> Strand {
-  strand.long(@buffer.load_be32(start), start, size)
+  strand.long(@buffer.load_be32(start), @base + start, size)
 }

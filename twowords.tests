@@ -1,3 +1,5 @@
+import sim
+import tasks
 import ./samples { Sample, expect_text }
 
 test "any bytes read back as they were added" (sample: Sample) {
@@ -199,4 +201,78 @@ test "long strands with different prefixes are sorted without the store" {
   // Reading a long strand from an empty store would panic.
   Store.new().sort(edit strands)
   expect strands.filter_map(s => store.text(s)) == texts.sorted()
+}
+
+test "compacting keeps just the text that the survivors use, and shared text once" {
+  var store = Store.new()
+  _ = store.add("the first thing to be dropped")
+  pangram = store.add("the quick brown fox jumps over the lazy dog")
+  _ = store.add("the second thing to be dropped")
+  last = store.add("the last thing that was added")
+  var kept = [last, store.slice(pangram, 4, 19), store.add("tiny"), store.slice(pangram, 10, 25)]
+  store.compact(edit kept)
+  expect_text(store, kept[0], "the last thing that was added")
+  expect_text(store, kept[1], "quick brown fox")
+  expect_text(store, kept[2], "tiny")
+  expect_text(store, kept[3], "brown fox jumps")
+  expect store.size() == "quick brown fox jumps".size + last.size()
+}
+
+data Person { name: Strand, city: Strand }
+
+test "strands in records survive, even if the walk meets one twice" {
+  var store = Store.new()
+  _ = store.add("something to be dropped")
+  var person = Person { name: store.add("Augusta Ada King"), city: store.add("Kirkby Mallory") }
+  store.compact_with((edit keeper) => {
+    keeper.keep(edit person.name)
+    keeper.keep(edit person.city)
+    keeper.keep(edit person.name)
+  })
+
+  expect_text(store, person.name, "Augusta Ada King")
+  expect_text(store, person.city, "Kirkby Mallory")
+  expect store.size() == 30
+}
+
+test "a strand that was left out isn't mistaken for the text that takes its place" {
+  var store = Store.new()
+  stale = store.add("same prefix, old text")
+  var none_kept = List<Strand>()
+  store.compact(edit none_kept)
+  expect store.size() == 0
+
+  // The stale strand ends where the empty store does, which mustn't pass for being its last text.
+  letter = store.add("x")
+  expect_panic(() => {
+    var joining = copy store
+    joining.join(stale, letter)
+  })
+
+  _ = store.add("same prefix, new text")
+  expect not store.holds(stale)
+  expect_panic(() => store.slice(stale, 0, 5))
+  expect_panic(() => {
+    var compacting = copy store, kept = [stale]
+    compacting.compact(edit kept)
+    kept[0]
+  })
+}
+
+test "a second walk can't keep text that the first one let go" {
+  expect_panic(() => {
+    var store = Store.new(), walks = 0
+    var s = store.add("only the second walk keeps this")
+    store.compact_with((edit keeper) => {
+      walks += 1
+      if walks == 2 { keeper.keep(edit s) }
+    })
+
+    s
+  })
+}
+
+fn expect_panic(call: concurrent fn() -> Strand fails TooLong) {
+  sim.allow_panics(1)
+  expect tasks.isolated(f: call) fails tasks.StopReport { reason: :panic, .. }
 }
