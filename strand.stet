@@ -22,7 +22,7 @@ internal type LongSize = Int where max_inline_size < it <= max_size
 
 // A string of bytes. It isn't Equal outside this package, since two long strands can have the same
 // text at different addresses.
-pub type Strand { head: u64, tail: u64 }
+pub type Strand { internal readonly head: u64, internal readonly tail: u64 }
   // The unused bytes are zero, so a short text has just one form.
   claim every i in 0..12 { i < @size() or @byte(i) == 0 }
 

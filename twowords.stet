@@ -3,8 +3,8 @@
 
 pub module
 
-import sorted
 import ./lanes
+import ./radix
 import ./strand
 import ./survivors { Marks, Moves }
 
@@ -116,14 +116,8 @@ pub fn Store.sort(self, edit strands: [Strand]) {
     every i in 1..strands.size { @bytes(strands[i - 1]) <= @bytes(strands[i]) }
   }
 
-  if strands.all(s => s.is_inline()) {
-    sort_inline(edit strands)
-  } else {
-    @sort_mixed(edit strands)
-  }
+  if strands.all(s => s.is_inline()) { radix.sort(edit strands) } else { @sort_mixed(edit strands) }
 }
-
-fn sort_inline(edit strands: [Strand]) { sorted.sort_unstable(edit strands, strand.words_less) }
 
 // Sorts the two kinds apart and merges them, so that a few long strands don't slow the short ones.
 fn Store.sort_mixed(self, edit strands: [Strand]) {
@@ -138,7 +132,7 @@ fn Store.sort_mixed(self, edit strands: [Strand]) {
     }
   }
 
-  sort_inline(edit strands[..shorts])
+  radix.sort(edit strands[..shorts])
   @sort_long(edit longs)
 
   // Merging from the back never overwrites a short strand that's still to be moved.
