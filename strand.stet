@@ -122,6 +122,14 @@ internal inline fn join(a: Strand, b: Strand) -> Strand {
   from_text_bits(a.text_bits() | (b.text_bits() >> (8 * a.size())), a.size() + b.size())
 }
 
+// A quick test that settles most labels: it's inline, and both its ends are above all whitespace.
+internal inline fn is_plainly_trimmed(s: Strand) -> Bool {
+  if s.is_empty() or not s.is_inline() { return false }
+  last = s.size() - 1
+  word = if last < 8 { s.head } else { s.tail }
+  (lanes.lane(s.head, 0) > ' ') & (lanes.lane(word, last % 8) > ' ')
+}
+
 // Returns where an inline strand's text starts and ends, without the whitespace around it. If it's
 // all whitespace, both are 0.
 internal inline fn trimmed_range(s: Strand) -> (InlineSize, InlineSize) {

@@ -176,6 +176,7 @@ pub inline fn Store.slice(self, s: Strand, from: Int, to: Int) -> Strand {
 pub inline fn Store.trim(self, s: Strand) -> Strand {
   tested claim if @holds(s) { @bytes(result) == @bytes(s).trim() }
 
+  if strand.is_plainly_trimmed(s) { return s }
   (from, to) = @trimmed_range(s)
   @slice(s, from, to)
 }
