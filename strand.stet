@@ -31,6 +31,7 @@ pub fn Strand.empty() -> Strand { Strand { head: 0, tail: 0 } }
 // Makes a strand without a store, or returns none if there are more than twelve bytes.
 pub fn Strand.short(bytes: [u8]) -> Strand? {
   claim (result is none) == (bytes.size > 12)
+  claim if result is some(s) { s.spells(bytes) }
 
   if bytes.size > max_inline_size { none } else { pack(bytes) }
 }
@@ -68,6 +69,8 @@ inline fn at_byte(byte: u8, at: Int) -> u64 { u64(byte) <<% (56 - 8 * at) }
 
 // Returns the value's sixteen bytes, which for an inline strand begin with its text.
 internal inline fn Strand.unpack(self) -> [u8; 16] {
+  claim every i in 0..12 { result[i] == @byte(i) }
+
   var bytes = [u8(0); 16]
   bytes.store_be64(0, @head)
   bytes.store_be64(8, @tail)
@@ -98,7 +101,21 @@ internal inline fn words_decide(a: Strand, b: Strand) -> Bool {
 
 // Compares two strands as 128-bit numbers.
 internal inline fn words_less(a: Strand, b: Strand) -> Bool {
+  claim if words_decide(a, b) { result == in_byte_order(a, b) }
+
   U128 { high: a.head, low: a.tail }.less(U128 { high: b.head, low: b.tail })
+}
+
+// Byte order, from its definition: `b` goes on where `a` ends, or is greater where they first
+// differ. It's only meant for strands that are both inline, or that differ in their first four
+// bytes.
+internal spec fn in_byte_order(a: Strand, b: Strand) -> Bool {
+  any i in 0..12 {
+    i < b.size()
+      and i <= a.size()
+      and (i == a.size() or a.byte(i) < b.byte(i))
+      and every j in 0..12 { j >= i or a.byte(j) == b.byte(j) }
+  }
 }
 
 // Returns the bytes `from..to` of an inline strand.
@@ -170,6 +187,11 @@ fn byte_of(bits: i128, at: Int) -> u8 {
   require 0 <= at < 12
 
   u8.wrap(bits >> (88 - 8 * at))
+}
+
+// Whether an inline strand has exactly these bytes.
+internal spec fn Strand.spells(self, bytes: [u8]) -> Bool {
+  @size() == bytes.size and every i in 0..12 { i >= bytes.size or @byte(i) == bytes[i] }
 }
 
 // Returns one of the first twelve bytes of the value. The claims use this to say what the text is.

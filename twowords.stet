@@ -52,6 +52,7 @@ pub fn Store.holds(self, s: Strand) -> Bool {
 // Makes a strand from bytes or text. The store only grows if there are more than twelve bytes.
 pub fn Store.add(edit self, bytes: [u8]) -> Strand fails TooLong {
   claim fails == (bytes.size > max_size)
+  claim if succeeds and bytes.size <= 12 { result.spells(bytes) and identical(self, old self) }
   tested claim if succeeds { @bytes(result) == bytes and @holds(result) }
 
   if bytes.size <= max_inline_size { return strand.pack(bytes) }
@@ -79,6 +80,11 @@ pub fn Store.text(self, s: Strand) -> Text? { @bytes(s).into_text() }
 // Whether two strands have the same text.
 pub inline fn Store.equals(self, a: Strand, b: Strand) -> Bool {
   claim if a.is_inline() or b.is_inline() { Store.stored never called }
+  claim if a.is_inline() or b.is_inline() {
+    result
+      == (a.size() == b.size() and every i in 0..12 { i >= a.size() or a.byte(i) == b.byte(i) })
+  }
+
   tested claim if @holds(a) and @holds(b) { result == (@bytes(a) == @bytes(b)) }
 
   if a == b { return true }
@@ -90,6 +96,10 @@ pub inline fn Store.equals(self, a: Strand, b: Strand) -> Bool {
 pub inline fn Store.less(self, a: Strand, b: Strand) -> Bool {
   claim if a.is_inline() and b.is_inline() { Store.stored never called }
   claim if a.prefix() != b.prefix() { Store.stored never called }
+  claim if (a.is_inline() and b.is_inline()) or a.prefix() != b.prefix() {
+    result == strand.in_byte_order(a, b)
+  }
+
   tested claim if @holds(a) and @holds(b) { result == (@bytes(a) < @bytes(b)) }
 
   if strand.words_decide(a, b) { strand.words_less(a, b) } else { @less_by_text(a, b) }
