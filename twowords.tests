@@ -276,3 +276,11 @@ fn expect_panic(call: concurrent fn() -> Strand fails TooLong) {
   sim.allow_panics(1)
   expect tasks.isolated(f: call) fails tasks.StopReport { reason: :panic, .. }
 }
+
+test "an address can need both of its halves" {
+  var store = Store { buffer: [], base: each((1 << 32) - 5, 1 << 62) }
+  whole = store.add("abcdefghijklmnopqrstuvwxyz")
+  var kept = [store.slice(whole, 10, 26)]
+  store.compact(edit kept)
+  expect_text(store, kept[0], "klmnopqrstuvwxyz")
+}
