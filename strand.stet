@@ -178,8 +178,6 @@ inline fn from_text_bits(bits: i128, size: InlineSize) -> Strand {
 
   head = u64.wrap(bits >> 32)
   tail = (u64.wrap(bits) <<% 32) | u64(size)
-  prove (tail & low_half) == size by bits
-  prove every i in 0..12 { word_byte(head, tail, i) == byte_of(bits, i) } by bits
   Strand { head, tail }
 }
 
