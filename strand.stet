@@ -95,8 +95,20 @@ internal inline fn Strand.prefix(self) -> u32 { u32(@head >> 32) }
 internal inline fn Strand.address(self) -> Int { Int.wrap((@head <<% 32) | (@tail >> 32)) }
 
 // Whether the strands' order as numbers is their byte order.
-internal inline fn words_decide(a: Strand, b: Strand) -> Bool {
+internal spec fn words_decide(a: Strand, b: Strand) -> Bool {
   (a.is_inline() & b.is_inline()) | (a.prefix() != b.prefix())
+}
+
+// Whether `a` has the smaller prefix. Only `b` is masked, so a search can do that before its loop.
+internal inline fn prefix_less(a: Strand, b: Strand) -> Bool { a.head < (b.head & ~low_half) }
+
+internal inline fn prefix_greater(a: Strand, b: Strand) -> Bool { a.head > (b.head | low_half) }
+
+// Whether two strands are long, with the same size and prefix. Only those can have the same text in
+// different words.
+internal inline fn are_alike_and_long(a: Strand, b: Strand) -> Bool {
+  differing = ((a.head ^ b.head) >> 32) | ((a.tail ^ b.tail) & low_half)
+  differing < u64(Int(not a.is_inline()))
 }
 
 // Compares two strands as 128-bit numbers.

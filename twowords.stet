@@ -79,42 +79,78 @@ pub fn Store.text(self, s: Strand) -> Text? { @bytes(s).into_text() }
 
 // Whether two strands have the same text.
 pub inline fn Store.equals(self, a: Strand, b: Strand) -> Bool {
-  claim if a.is_inline() or b.is_inline() { Store.stored never called }
-  claim if a.is_inline() or b.is_inline() {
+  tested claim if a.is_inline() or b.is_inline() { Store.stored never called }
+  tested claim if a.is_inline() or b.is_inline() {
     result
       == (a.size() == b.size() and every i in 0..12 { i >= a.size() or a.byte(i) == b.byte(i) })
   }
 
   tested claim if @holds(a) and @holds(b) { result == (@bytes(a) == @bytes(b)) }
 
-  if a == b { return true }
-  if a.is_inline() | (a.size() != b.size()) | (a.prefix() != b.prefix()) { return false }
-  @stored(a) == @stored(b)
+  // This has one branch, and it's seldom taken, whichever way the answer goes.
+  if strand.are_alike_and_long(a, b) { return a == b or @stored(a) == @stored(b) }
+  (a.head == b.head) & (a.tail == b.tail)
 }
 
 // Whether `a` comes before `b` in byte order.
 pub inline fn Store.less(self, a: Strand, b: Strand) -> Bool {
-  claim if a.is_inline() and b.is_inline() { Store.stored never called }
-  claim if a.prefix() != b.prefix() { Store.stored never called }
-  claim if (a.is_inline() and b.is_inline()) or a.prefix() != b.prefix() {
+  tested claim if a.is_inline() and b.is_inline() { Store.stored never called }
+  tested claim if a.prefix() != b.prefix() { Store.stored never called }
+  tested claim if (a.is_inline() and b.is_inline()) or a.prefix() != b.prefix() {
     result == strand.in_byte_order(a, b)
   }
 
   tested claim if @holds(a) and @holds(b) { result == (@bytes(a) < @bytes(b)) }
 
-  if strand.words_decide(a, b) { strand.words_less(a, b) } else { @less_by_text(a, b) }
+  // A binary search meets strands that differ at once while it's still in the cache, and a branch
+  // there would only be mispredicted.
+  if (a.head ^ b.head) >> 48 != 0 { return a.head < b.head }
+
+  // It meets the closer ones further down, where each step waits for memory. These tests are kept
+  // as branches, so that the processor guesses the answer and starts on the next step's load. That
+  // nearly halves the time to search a million strands.
+  if strand.prefix_less(a, b) { return true }
+  if strand.prefix_greater(a, b) { return false }
+  if a.is_inline() and b.is_inline() {
+    if a.head < b.head { return true }
+    if a.head > b.head { return false }
+    if a.tail < b.tail { return true }
+    if a.tail > b.tail { return false }
+
+    // Equal strands go on to the call, since the compiler would merge the branches without it.
+  }
+
+  @less_by_text(a, b)
 }
 
 // Says how `a` stands to `b` in byte order.
 pub inline fn Store.compare(self, a: Strand, b: Strand) -> Order {
-  claim if a.is_inline() and b.is_inline() { Store.stored never called }
-  claim (result == :less) == @less(a, b)
+  tested claim if a.is_inline() and b.is_inline() { Store.stored never called }
+  tested claim (result == :less) == @less(a, b)
+  tested claim if @holds(a) and @holds(b) { (result == :equal) == (@bytes(a) == @bytes(b)) }
 
-  if @less(a, b) { :less } else if @equals(a, b) { :equal } else { :greater }
+  if strand.prefix_less(a, b) { return :less }
+  if strand.prefix_greater(a, b) { return :greater }
+  if a.is_inline() and b.is_inline() {
+    if a.head < b.head { return :less }
+    if a.head > b.head { return :greater }
+    return if a.tail < b.tail { :less } else if a.tail > b.tail { :greater } else { :equal }
+  }
+
+  if @less_by_text(a, b) { :less } else if @equals(a, b) { :equal } else { :greater }
 }
 
+// Compares strands whose words can't, or that are the same inline strand. Against an inline strand,
+// only a long one's first twelve bytes count, and it comes second if those tie.
 fn Store.less_by_text(self, a: Strand, b: Strand) -> Bool {
-  @with_bytes(a, left => @with_bytes(b, right => left < right))
+  if a.is_inline() and b.is_inline() { return false }
+  if a.is_inline() { return not strand.words_less(@first_twelve(b), a) }
+  if b.is_inline() { return strand.words_less(@first_twelve(a), b) }
+  @stored(a) < @stored(b)
+}
+
+inline fn Store.first_twelve(self, s: Strand) -> Strand {
+  strand.pack(@stored(s)[..max_inline_size])
 }
 
 // Sorts strands into byte order. Equal long strands may change places. The store is only read for a

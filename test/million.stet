@@ -85,10 +85,16 @@ fn run(shape: Shape) {
     i => plain[i] + plain[count - 1 - i],
   )
 
+  // This is how records are sorted, so it times `less` in another setting than a search.
+  var compared = copy strands
+  (_, compared_time) = timed(() => compared.sort_with((a, b) => store.less(a, b)))
+
   (_, sort_time) = timed(() => store.sort(edit strands))
   (_, plain_sort_time) = timed(() => plain.sort_by(bytes => bytes[..]))
   check("sort", store, strands, plain)
   report("sort", sort_time, plain_sort_time)
+  check("sort by less", store, compared, plain)
+  report("by less", compared_time, plain_sort_time)
 
   size_before = store.size()
   (_, compact_time) = timed(() => store.compact(edit strands))
