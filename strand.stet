@@ -8,6 +8,7 @@
 // bytes are zero, and its size comes last. So as 128-bit numbers, inline strands are in byte order:
 // padding can only tie with real zero bytes, and then the size puts the shorter string first.
 
+import arrays
 import u128 { U128 }
 import ./lanes
 
@@ -15,10 +16,21 @@ internal const max_inline_size = 12
 internal const max_size = 0xffff_ffff
 
 const low_half: u64 = 0xffff_ffff
-const all_text_bits: i128 = (1 << 96) - 1
+const spaces: u64 = 0x2020_2020_2020_2020
 
 internal type InlineSize = Int where 0 <= it <= max_inline_size
 internal type LongSize = Int where max_inline_size < it <= max_size
+
+// For each inline size, the bits of each word that are text.
+const head_masks: [u64; 13] = arrays.filled_by(size => leading_bytes(size))
+const tail_masks: [u64; 13] = arrays.filled_by(size => leading_bytes(size - 8))
+
+// For each inline size, multiplying a text's last four bytes by this puts them in the tail.
+const tail_factors: [u64; 13] = [0, 0, 0, 0, 0, 0, 0, 0, 0, 1 << 56, 1 << 48, 1 << 40, 1 << 32]
+
+fn leading_bytes(count: Int) -> u64 {
+  if count >= 8 { u64.max_value() } else { ~(u64.max_value() >> (8 * max(count, 0))) }
+}
 
 // A string of bytes. It isn't Equal outside this package, since two long strands can have the same
 // text at different addresses.
@@ -44,19 +56,18 @@ pub inline fn Strand.is_empty(self) -> Bool { @size() == 0 }
 // Whether the text is all in the value, so that it's good with any store and after any compaction.
 pub inline fn Strand.is_inline(self) -> Bool { @size() <= max_inline_size }
 
-// Makes an inline strand. Its loads overlap, so that no size needs a loop.
+// Makes an inline strand. Its loads overlap, so that sizes from 4 to 12 take the same path.
 internal inline fn pack(bytes: [u8]) -> Strand {
   require bytes.size <= max_inline_size
   claim result.size() == bytes.size
-  claim every i in 0..12 { i >= bytes.size or result.byte(i) == bytes[i] } by { cases bytes.size }
+  tested claim every i in 0..12 { i >= bytes.size or result.byte(i) == bytes[i] }
 
   size = bytes.size
   var head: u64 = 0, rest: u64 = 0
-  if size >= 8 {
-    head = bytes.load_be64(0)
-    rest = (u64(bytes.load_be32(size - 4)) << 32) <<% (8 * (12 - size))
-  } else if size >= 4 {
-    head = (u64(bytes.load_be32(0)) << 32) | (u64(bytes.load_be32(size - 4)) <<% (8 * (8 - size)))
+  if size >= 4 {
+    middle = min(4, size - 4)
+    head = (u64(bytes.load_be32(0)) << 32) | (u64(bytes.load_be32(middle)) <<% (32 - 8 * middle))
+    rest = u64(bytes.load_be32(size - 4)) *% tail_factors[size]
   } else if size > 0 {
     head =
       at_byte(bytes[0], 0) | at_byte(bytes[size / 2], size / 2) | at_byte(bytes[size - 1], size - 1)
@@ -136,8 +147,9 @@ internal inline fn slice(s: Strand, from: InlineSize, to: InlineSize) -> Strand 
   claim result.size() == to - from
   tested claim every i in 0..12 { i >= to - from or result.byte(i) == s.byte(from + i) }
 
-  kept = s.text_bits() & ~(all_text_bits >> (8 * to))
-  from_text_bits(kept <<% (8 * from), to - from)
+  kept = U128 { high: s.head & head_masks[to], low: s.tail & tail_masks[to] }
+  moved = u128.wrap(kept.wrap_to_i128() <<% (8 * from))
+  Strand { head: moved.high, tail: moved.low | u64(to - from) }
 }
 
 // Joins two strands whose text fits in one inline strand.
@@ -151,12 +163,25 @@ internal inline fn join(a: Strand, b: Strand) -> Strand {
   from_text_bits(a.text_bits() | (b.text_bits() >> (8 * a.size())), a.size() + b.size())
 }
 
-// A quick test that settles most labels: it's inline, and both its ends are above all whitespace.
+// A quick test that settles most inline strands: both ends are above all whitespace.
 internal inline fn is_plainly_trimmed(s: Strand) -> Bool {
-  if s.is_empty() or not s.is_inline() { return false }
-  last = s.size() - 1
-  word = if last < 8 { s.head } else { s.tail }
-  (lanes.lane(s.head, 0) > ' ') & (lanes.lane(word, last % 8) > ' ')
+  require s.is_inline()
+
+  last_word = if s.size() <= 8 { s.head } else { s.tail }
+  s.head >= u64('!') << 56 and u8.wrap(last_word.rotate_left(8 * s.size())) > ' '
+}
+
+// Removes the spaces from both ends of an inline strand, but no other whitespace.
+internal inline fn trim_spaces(s: Strand) -> Strand {
+  require s.is_inline()
+
+  // The bytes that are left are zero just where the text has a space, or has ended.
+  head = (s.head ^ spaces) & head_masks[s.size()]
+  tail = (s.tail ^ spaces) & tail_masks[s.size()]
+  if (head | tail) == 0 { return Strand.empty() }
+  before = if head != 0 { head.leading_zeros() } else { 64 + tail.leading_zeros() }
+  after = if tail != 0 { tail.trailing_zeros() } else { 64 + head.trailing_zeros() }
+  slice(s, before / 8, 16 - after / 8)
 }
 
 // Returns where an inline strand's text starts and ends, without the whitespace around it. If it's
@@ -164,8 +189,8 @@ internal inline fn is_plainly_trimmed(s: Strand) -> Bool {
 internal inline fn trimmed_range(s: Strand) -> (InlineSize, InlineSize) {
   require s.is_inline()
 
-  spaces = u32(lanes.space_bits(s.head)) | (u32(lanes.space_bits(s.tail)) << 8)
-  others = ~spaces & ((u32(1) << s.size()) - 1)
+  blanks = u32(lanes.space_bits(s.head)) | (u32(lanes.space_bits(s.tail)) << 8)
+  others = ~blanks & ((u32(1) << s.size()) - 1)
   end = 32 - others.leading_zeros()
   (min(others.trailing_zeros(), end), end)
 }

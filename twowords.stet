@@ -222,7 +222,18 @@ pub inline fn Store.slice(self, s: Strand, from: Int, to: Int) -> Strand {
 pub inline fn Store.trim(self, s: Strand) -> Strand {
   tested claim if @holds(s) { @bytes(result) == @bytes(s).trim() }
 
+  if not s.is_inline() {
+    text = @stored(s)
+    return if text[0] > ' ' and text[text.size - 1] > ' ' { s } else { @trim_any(s) }
+  }
+
   if strand.is_plainly_trimmed(s) { return s }
+  bare = strand.trim_spaces(s)
+  if strand.is_plainly_trimmed(bare) { bare } else { @trim_any(bare) }
+}
+
+// Trims whatever the quick tests in `trim` don't settle.
+fn Store.trim_any(self, s: Strand) -> Strand {
   (from, to) = @trimmed_range(s)
   @slice(s, from, to)
 }

@@ -150,6 +150,17 @@ test "one byte is found anywhere in whitespace, even a zero" {
   }
 }
 
+test "spaces and other whitespace are trimmed in any order" {
+  edges = ["", " ", "  ", "\t", " \n", "\r ", " \t ", "        "]
+  for before in edges {
+    for after in edges {
+      for middle in ["", "a", "a b", "\0", "!", "abcdefgh"] {
+        expect_trimmed("{before}{middle}{after}")
+      }
+    }
+  }
+}
+
 fn expect_cases(bytes: [u8]) {
   var store = Store.new()
   s = store.add(bytes)
