@@ -83,9 +83,15 @@ internal inline fn Strand.unpack(self) -> [u8; 16] {
   claim every i in 0..12 { result[i] == @byte(i) }
 
   var bytes = [u8(0); 16]
-  bytes.store_be64(0, @head)
-  bytes.store_be64(8, @tail)
+  @write(edit bytes)
   bytes
+}
+
+internal inline fn Strand.write(self, edit out: [u8]) {
+  require out.size == 16
+
+  out.store_be64(0, @head)
+  out.store_be64(8, @tail)
 }
 
 // Makes a long strand, given its first four bytes as a big-endian number.
@@ -147,9 +153,11 @@ internal inline fn slice(s: Strand, from: InlineSize, to: InlineSize) -> Strand 
   claim result.size() == to - from
   tested claim every i in 0..12 { i >= to - from or result.byte(i) == s.byte(from + i) }
 
-  kept = U128 { high: s.head & head_masks[to], low: s.tail & tail_masks[to] }
-  moved = u128.wrap(kept.wrap_to_i128() <<% (8 * from))
-  Strand { head: moved.high, tail: moved.low | u64(to - from) }
+  // The bytes that are rotated off the front of the tail are those that move to the head.
+  head = (s.head & head_masks[to] & ~head_masks[from]).rotate_left(8 * from)
+  tail = (s.tail & tail_masks[to] & ~tail_masks[from]).rotate_left(8 * from)
+  stays = tail & head_masks[max(8 - from, 0)]
+  Strand { head: head | (tail ^ stays), tail: stays | u64(to - from) }
 }
 
 // Joins two strands whose text fits in one inline strand.
@@ -160,7 +168,16 @@ internal inline fn join(a: Strand, b: Strand) -> Strand {
     result.byte(i) == if i < a.size() { a.byte(i) } else { b.byte(i - a.size()) }
   }
 
-  from_text_bits(a.text_bits() | (b.text_bits() >> (8 * a.size())), a.size() + b.size())
+  // The bytes that are rotated off the end of `b`'s head are those that move to the tail.
+  head = b.head.rotate_right(8 * a.size())
+  tail = (b.tail & ~low_half).rotate_right(8 * a.size())
+  moves = head & head_masks[a.size()]
+  Strand { head: a.head | (head ^ moves), tail: (a.tail + u64(b.size())) | moves | tail }
+}
+
+// Returns the prefix that `a` followed by `b` would have.
+internal inline fn joined_prefix(a: Strand, b: Strand) -> u32 {
+  a.prefix() | u32((b.head >> 32) >> (8 * min(a.size(), 4)))
 }
 
 // A quick test that settles most inline strands: both ends are above all whitespace.
@@ -203,25 +220,6 @@ internal inline fn to_case(s: Strand, case: lanes.Case) -> Strand {
   claim every i in 0..12 { result.byte(i) == lanes.byte_in_case(s.byte(i), case) }
 
   Strand { head: lanes.to_case(s.head, case), tail: lanes.to_case(s.tail, case) }
-}
-
-// An inline strand's twelve bytes, as one 96-bit number.
-inline fn Strand.text_bits(self) -> i128 { (i128(@head) << 32) | i128(@tail >> 32) }
-
-// Makes an inline strand from the low 96 bits.
-inline fn from_text_bits(bits: i128, size: InlineSize) -> Strand {
-  proved require every i in 0..12 { i < size or byte_of(bits, i) == 0 }
-  claim result.size() == size
-
-  head = u64.wrap(bits >> 32)
-  tail = (u64.wrap(bits) <<% 32) | u64(size)
-  Strand { head, tail }
-}
-
-fn byte_of(bits: i128, at: Int) -> u8 {
-  require 0 <= at < 12
-
-  u8.wrap(bits >> (88 - 8 * at))
 }
 
 // Whether an inline strand has exactly these bytes.

@@ -16,6 +16,9 @@ pub const max_inline_size = strand.max_inline_size
 // The most bytes in one strand, since its size has 32 bits. A store can hold more in all.
 pub const max_size = strand.max_size
 
+// Text up to this size is copied as one block, since a fixed size has no branches to mispredict.
+const block_size = 64
+
 const not_held = "this strand was left out of a compaction, or is from another store"
 
 // A result would have had more than max_size bytes.
@@ -60,7 +63,7 @@ pub fn Store.add(edit self, bytes: [u8]) -> Strand fails TooLong {
 
   start = @buffer.size
   @buffer.extend(bytes)
-  @strand_at(start, bytes.size)
+  strand.long(bytes.load_be32(0), @base + start, bytes.size)
 }
 
 // Lends a strand's bytes to a closure, without allocating, and returns what the closure does.
@@ -273,7 +276,20 @@ pub inline fn Store.join(edit self, a: Strand, b: Strand) -> Strand fails TooLon
   size = a.size() + b.size()
   if size <= max_inline_size { return strand.join(a, b) }
   if size > max_size { fail TooLong { size } }
-  @join_long(a, b)
+  if a.is_inline() & b.is_inline() { @join_inline(a, b) } else { @join_long(a, b) }
+}
+
+// Stores two inline strands whose text doesn't fit in one. Each is written whole, and the second
+// overwrites the first one's padding, so no copy depends on a size.
+inline fn Store.join_inline(edit self, a: Strand, b: Strand) -> Strand {
+  require a.is_inline(), b.is_inline(), a.size() + b.size() > max_inline_size
+
+  (start, size) = (@buffer.size, a.size() + b.size())
+  @buffer.extend([u8(0); 32])
+  a.write(edit @buffer[start..start + 16])
+  b.write(edit @buffer[start + a.size()..start + a.size() + 16])
+  @buffer.truncate(start + size)
+  strand.long(strand.joined_prefix(a, b), @base + start, size)
 }
 
 fn Store.join_long(edit self, a: Strand, b: Strand) -> Strand {
@@ -285,7 +301,7 @@ fn Store.join_long(edit self, a: Strand, b: Strand) -> Strand {
   if a.is_inline() or @start_of(a) + a.size() != @buffer.size { @append(a) }
   @append(b)
   size = a.size() + b.size()
-  @strand_at(@buffer.size - size, size)
+  strand.long(strand.joined_prefix(a, b), @base + @buffer.size - size, size)
 }
 
 // Changes A to Z into a to z, and leaves all other bytes. A long strand is copied only if it
@@ -312,9 +328,16 @@ inline fn Store.long_to_case(edit self, s: Strand, case: lanes.Case) -> Strand {
 
   if lanes.is_in_case(@stored(s), case) { return s }
   start = @buffer.size
-  @append(s)
-  lanes.change_case(edit @buffer[start..], case)
-  @strand_at(start, s.size())
+  if s.size() <= block_size {
+    @append_block(@start_of(s))
+    lanes.change_case(edit @buffer[start..start + block_size], case)
+  } else {
+    @append(s)
+    lanes.change_case(edit @buffer[start..], case)
+  }
+
+  @buffer.truncate(start + s.size())
+  strand.long(u32(lanes.to_case(s.head, case) >> 32), @base + start, s.size())
 }
 
 // Drops all the text that these strands don't use, and updates them in place. Strands that shared
@@ -382,14 +405,25 @@ pub inline fn Keeper.keep(edit self, edit s: Strand) {
 inline fn Store.append(edit self, s: Strand) {
   end = @buffer.size
   if s.is_inline() {
-    // Sixteen bytes are two moves, which is quicker than a copy of any other size.
-    @buffer.extend(s.unpack())
-    @buffer.truncate(end + s.size())
+    @buffer.extend([u8(0); 16])
+    s.write(edit @buffer[end..end + 16])
+  } else if s.size() <= block_size {
+    @append_block(@start_of(s))
   } else {
     start = @start_of(s)
     @buffer.grow_by(s.size(), 0)
     @buffer.copy_items(start, end, s.size())
   }
+
+  @buffer.truncate(end + s.size())
+}
+
+// Copies a whole block to the end of the buffer. The caller cuts off what it doesn't need.
+inline fn Store.append_block(edit self, start: Size) {
+  end = @buffer.size
+  @buffer.extend([u8(0); block_size])
+  @buffer.copy32(start, end)
+  @buffer.copy32(start + 32, end + 32)
 }
 
 // Returns a long strand's text.
@@ -406,9 +440,4 @@ inline fn Store.start_of(self, s: Strand) -> Size {
 inline fn locate(s: Strand, base: Int, buffer_size: Size) -> Size? {
   if s.address() < base or s.address() - base > buffer_size - s.size() { return none }
   s.address() - base
-}
-
-// Returns the long strand for bytes that are already in the buffer.
-inline fn Store.strand_at(self, start: Size, size: strand.LongSize) -> Strand {
-  strand.long(@buffer.load_be32(start), @base + start, size)
 }

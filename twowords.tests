@@ -187,6 +187,23 @@ test "one letter changes case wherever it is" {
   }
 }
 
+// The copy of a block reads past the text, and if that's near the end it overlaps what it writes.
+test "text is copied whole on either side of a block's size, wherever it is in the store" {
+  size = each(13, 31, 32, 33, 63, 64, 65, 200)
+  text = List.filled_by(size, i => u8('A' + i % 58))
+  for gap in [0, 13, 40, 70] {
+    var store = Store.new()
+    s = store.add(text)
+    _ = store.add(List.filled(gap, u8('Q')))
+    var joining = copy store
+    (doubled, lower) = (joining.join(s, s), store.lower_ascii(s))
+    expect_text(joining, doubled, text + text)
+    expect_text(store, lower, text.lower_ascii())
+    expect_text(store, s, text)
+    expect store.size() == 2 * size + gap
+  }
+}
+
 test "a long strand that's already in that case isn't copied" {
   var store = Store.new()
   s = store.add("already in lower case")
