@@ -1,138 +1,169 @@
-// Sorts inline strands as 128-bit numbers, most significant bits first. No store is in reach here.
-//
-// Text leaves many bits the same in every string, such as a shared prefix or the top three bits of
-// a lower-case letter. So each pass looks for the bits that differ, and buckets the strands by
-// those.
+// Sorts pairs of words as 128-bit numbers, by the bits that differ. No store is in reach here.
 
-import sorted
-import ./strand { Strand, words_less }
+import parallel
+import u128 { U128 }
+import ./bit_keys { BitKey }
+import ./buckets
+import ./strand { Strand }
 
-// Below this, setting up the buckets costs more than it saves.
-const min_radix_size = 4096
+internal trait Words { words(self) -> U128 }
 
-// A bucket no larger than this is finished by insertion.
-const max_insertion_size = 24
-
-const max_digit_bits = 11
-const max_buckets = 1 << max_digit_bits
-
-// Each level of the recursion uses up the bits of its digit, and there are only 128. So the levels'
-// buckets need no more room than this many full-sized sets.
-const bucket_sets = 128 / max_digit_bits + 1
-
-internal fn sort(edit strands: [Strand]) {
-  if strands.size < min_radix_size { return sorted.sort_unstable(edit strands, words_less) }
-  if (every i in 1..strands.size { not words_less(strands[i], strands[i - 1]) }) { return }
-  sort_by_digits(edit strands)
+Strand is Words {
+  inline fn words(self) -> U128 { U128 { high: @head, low: @tail } }
 }
 
-fn sort_by_digits(edit strands: [Strand]) {
-  var scratch = List.filled(strands.size, Strand.empty())
-  var buckets = List.filled(bucket_sets * max_buckets, 0)
-  sort_level(edit strands, edit scratch, edit buckets)
-}
+// An item is inserted at most this far back. Beyond that, another level is quicker.
+const max_insertion_size = 32
 
-// Up to two runs of bits from one word, which are put side by side to number a bucket.
-type Digit { high_shift: Int, high_mask: u64, low_shift: Int, low_mask: u64 }
+// This many items fit in a core's own cache, with a copy of them, and their positions fit in a u16.
+const max_cached_size = 1 << 15
 
-// Takes the first run of differing bits, and fills up from the next bit that differs. Two words
-// that have different digits are then in the order of their digits.
-fn Digit.new(differing: u64, max_bits: Int) -> Digit {
-  require differing != 0, 1 <= max_bits <= max_digit_bits
+const max_digit_bits = 12
+const sample_size = 2048
 
-  high_end = differing.bit_width()
-  high_bits = min(max_bits, (~(differing <<% (64 - high_end))).leading_zeros())
-  high_start = high_end - high_bits
-  low_end = (differing & ((u64(1) << high_start) - 1)).bit_width()
-  low_bits = min(max_bits - high_bits, low_end)
-  Digit {
-    high_shift: high_start - low_bits,
-    high_mask: ((u64(1) << high_bits) - 1) << low_bits,
-    low_shift: low_end - low_bits,
-    low_mask: (u64(1) << low_bits) - 1,
+internal fn sort<T: Words + Plain>(edit items: [T]) {
+  if items.size <= max_insertion_size {
+    for i in 1..items.size { _ = insert(edit items, i) }
+    return
   }
-}
 
-fn Digit.bucket_count(self) -> Int { Int(@high_mask | @low_mask) + 1 }
+  if (every i in 1..items.size { not less(items[i], items[i - 1]) }) { return }
 
-inline fn Digit.of(self, word: u64) -> Int {
-  Int(((word >> @high_shift) & @high_mask) | ((word >> @low_shift) & @low_mask))
-}
-
-fn sort_level(edit strands: [Strand], edit scratch: [Strand], edit buckets: [Int]) {
-  (heads_differ, tails_differ) = differing_bits(strands)
-  if heads_differ == 0 and tails_differ == 0 { return }
-
-  differing = if heads_differ != 0 { heads_differ } else { tails_differ }
-  digit = Digit.new(differing, min(max_digit_bits, u64(strands.size).bit_width()))
-  count = digit.bucket_count()
-  if heads_differ != 0 {
-    distribute(strands, edit scratch, edit buckets[..count], s => digit.of(s.head))
+  // allow(may-not-terminate): the items at each level differ in fewer bits, and there are only 128
+  if items.size <= max_cached_size {
+    sort_in_cache(edit items)
   } else {
-    distribute(strands, edit scratch, edit buckets[..count], s => digit.of(s.tail))
+    sort_in_buckets(edit items)
   }
-
-  strands.copy_from(scratch[..strands.size])
-
-  // Small buckets that are next to each other get one insertion sort between them.
-  var start = 0, sorted_end = 0
-  for bucket in 0..count {
-    end = buckets[bucket]
-    if end - start > max_insertion_size {
-      insertion_sort(edit strands[sorted_end..start])
-
-      // allow(may-not-terminate): a bucket's strands differ in fewer bits, and there are only 128
-      sort_level(edit strands[start..end], edit scratch, edit buckets[count..])
-      sorted_end = end
-    }
-
-    start = end
-  }
-
-  insertion_sort(edit strands[sorted_end..])
 }
 
-// Returns the bits of each word that aren't the same in all the strands.
-simd fn differing_bits(strands: [Strand]) -> (u64, u64) {
-  first = strands.first() else return (0, 0)
-  var heads: u64 = 0, tails: u64 = 0
-  for s in strands {
-    heads |= s.head ^ first.head
-    tails |= s.tail ^ first.tail
+inline fn less<T: Words + Plain>(a: T, b: T) -> Bool { a.words().less(b.words()) }
+
+// Moves an item back to its place among those before it. Returns false if it gave up on the way.
+inline fn insert<T: Words + Plain>(edit items: [T], from: Int) -> Bool {
+  item = items[from]
+  furthest = max(from - max_insertion_size, 0)
+  var at = from
+  while at > furthest and less(item, items[at - 1]) {
+    items[at] = items[at - 1]
+    at -= 1
   }
 
-  (heads, tails)
+  items[at] = item
+  from - at < max_insertion_size
 }
 
-// Copies the strands to `out` in the order of their buckets, and leaves where each ends in `ends`.
-simd fn distribute(
-  strands: [Strand],
-  edit out: [Strand],
-  edit ends: [Int],
-  bucket_of: fn(Strand) -> Int,
+// Splits the items into buckets by their first differing bits, and sorts each bucket by itself.
+fn sort_in_buckets<T: Words + Plain>(edit items: [T]) {
+  chunks = items.chunks(max_cached_size).list()
+  var differing = u128.zero
+  for bits in parallel.map(chunks, chunk => differing_bits(chunk, items[0].words())) {
+    differing = differing.bit_or(bits)
+  }
+
+  key = BitKey<4>.new(differing, max_digit_bits)
+  bucket_of = group_keys(items, key)
+
+  // allow(may-not-terminate): a bucket's items differ in fewer bits, and there are only 128
+  buckets.split(
+    edit items,
+    (batch, edit numbers) => number_buckets(batch, key, bucket_of, edit numbers),
+    (edit bucket) => sort(edit bucket),
+  )
+}
+
+// Gives each key a bucket, in order, so that the buckets get about equal shares of a sample.
+fn group_keys<T: Words + Plain>(items: [T], key: BitKey<4>) -> List<u8> {
+  var counts = List.filled(1 << key.bits, 0), seen = 0
+  for i in 0..sample_size {
+    counts[key.of(items[i * items.size / sample_size].words())] += 1
+  }
+
+  List.filled_by(counts.size, k => {
+    // However badly the sample misleads, no bucket has both values of the first bit.
+    bucket = seen * (buckets.count - 2) / sample_size + Int(k >= counts.size / 2)
+    seen += counts[k]
+    u8(bucket)
+  })
+}
+
+// The keys have a loop to themselves, so that it's vectorized.
+simd fn number_buckets<T: Words + Plain>(
+  items: [T],
+  key: BitKey<4>,
+  bucket_of: [u8],
+  edit numbers: [u8],
 ) {
-  ends.fill(0)
-  for s in strands { ends[bucket_of(s)] += 1 }
+  require numbers.size == items.size <= buckets.batch_size
 
-  var total = 0
-  for edit end in ends { total += replace(edit end, total) }
+  var keys = [u32(0); buckets.batch_size]
+  for i, item in items { keys[i] = key.of(item.words()) }
+  for i, edit number in numbers { number = bucket_of[keys[i]] }
+}
 
-  for s in strands {
-    edit end = ends[bucket_of(s)]
-    out[end] = s
-    end += 1
+// Orders the items by a key with about twice the bits that it takes to number them. Few then tie on
+// it, so there's little left to do, and few branches to mispredict.
+fn sort_in_cache<T: Words + Plain>(edit items: [T]) {
+  digit_bits = min(max_digit_bits, u64(items.size).bit_width() - 1)
+  key = BitKey<6>.new(differing_bits(items, items[0].words()), 2 * digit_bits)
+  sort_by_key(edit items, key)
+
+  for i in 1..items.size {
+    if not less(items[i], items[i - 1]) or insert(edit items, i) { continue }
+
+    // Too many items tie on this key, so they get a level of their own.
+    tie = key.of(items[i].words())
+    start = items[..i].partition_point(item => key.of(item.words()) < tie)
+    end = i + items[i..].partition_point(item => key.of(item.words()) == tie)
+    sort(edit items[start..end])
   }
 }
 
-inline fn insertion_sort(edit strands: [Strand]) {
-  for i in 1..strands.size {
-    s = strands[i]
-    var at = i
-    while at > 0 and words_less(s, strands[at - 1]) {
-      strands[at] = strands[at - 1]
-      at -= 1
-    }
+// A counting sort by the key's low digit and then by its high one. The first moves only positions.
+simd fn sort_by_key<T: Words + Plain>(edit items: [T], key: BitKey<6>) {
+  require items.size <= max_cached_size
 
-    strands[at] = s
+  unsorted = items.list()
+  keys = unsorted.map(item => key.of(item.words()))
+  low_bits = key.bits / 2
+  low_mask = (u32(1) << low_bits) - 1
+
+  var lows = List.filled(1 << low_bits, u16(0))
+  var highs = List.filled(1 << (key.bits - low_bits), u16(0))
+  for k in keys {
+    lows[k & low_mask] += 1
+    highs[k >> low_bits] += 1
   }
+
+  counts_to_starts(edit lows)
+  counts_to_starts(edit highs)
+
+  var order = List.filled(items.size, u16(0))
+  for i, k in keys {
+    edit next = lows[k & low_mask]
+    order[next] = u16(i)
+    next += 1
+  }
+
+  for i in order {
+    edit next = highs[keys[i] >> low_bits]
+    items[next] = unsorted[i]
+    next += 1
+  }
+}
+
+inline fn counts_to_starts(edit counts: [u16]) {
+  var total: u16 = 0
+  for edit count in counts { total += replace(edit count, total) }
+}
+
+// Returns the bits in which any item differs from `first`.
+simd fn differing_bits<T: Words + Plain>(items: [T], first: U128) -> U128 {
+  var high: u64 = 0, low: u64 = 0
+  for item in items {
+    high |= item.words().high ^ first.high
+    low |= item.words().low ^ first.low
+  }
+
+  U128 { high, low }
 }

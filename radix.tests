@@ -1,5 +1,6 @@
 import random
 import ./samples { Sample }
+import ./strand
 
 fn expect_sorted(texts: [List<u8>], sort_strands: fn(edit [Strand])) {
   var strands = texts.map(text => strand.pack(text))
@@ -21,21 +22,43 @@ test "sorting by digits agrees with sorting plain bytes" (base: Sample, mask: u8
     text
   })
 
-  expect_sorted(texts, sort_by_digits)
+  expect_sorted(texts, (edit strands) => sort(edit strands))
+
+  // A list this small wouldn't be split, and one whose strands are all the same never is.
+  if texts.any(text => text != texts[0]) {
+    expect_sorted(texts, (edit strands) => sort_in_buckets(edit strands))
+  }
 }
 
-// Each level peels off only a few strands, and there are enough left to use all its buckets.
-test "the deepest recursion has room for its buckets" {
-  var texts = List.filled_by(max_buckets, i => List.filled(i % 13, u8(0)))
+// Each level peels off only a few strands.
+test "the deepest recursion ends" {
+  var texts = List.filled_by(2048, i => List.filled(i % 13, u8(0)))
   for bit in 0..96 {
     texts.push(List.filled_by(12, i => if i == bit / 8 { u8(1) << (bit % 8) } else { 0 }))
   }
 
-  expect_sorted(texts, sort_by_digits)
+  expect_sorted(texts, (edit strands) => sort(edit strands))
+  expect_sorted(texts, (edit strands) => sort_in_buckets(edit strands))
+}
+
+test "a list is sorted on either side of the size that fits in the cache" {
+  size = each(max_cached_size, max_cached_size + 1)
+  var rng = random.new(1)
+  var strands = List.filled_by(size, _ => strand.pack("{rng.below(1 << rng.below(30))}"))
+  expected = strands.sorted_by(s => (s.head, s.tail))
+  sort(edit strands)
+  expect strands == expected
+}
+
+test "the first bit is split on, even if the sample never sees it differ" {
+  var strands = List.filled(2 * sample_size, strand.pack("b"))
+  strands[1] = strand.pack("a")
+  bucket_of = group_keys(strands, BitKey<4>.new(differing_bits(strands, strands[0].words()), 2))
+  expect bucket_of[1] < bucket_of[2]
 }
 
 test "a list that's sorted, or all but its last strand, ends up sorted" {
-  var texts = List.filled_by(min_radix_size, i => i.zero_pad(5).into_bytes())
+  var texts = List.filled_by(4096, i => i.zero_pad(5).into_bytes())
   if each(false, true) { texts.push([]) }
-  expect_sorted(texts, sort)
+  expect_sorted(texts, (edit strands) => sort(edit strands))
 }

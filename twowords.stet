@@ -3,6 +3,7 @@
 
 pub module
 
+import hint
 import ./lanes
 import ./radix
 import ./strand
@@ -146,6 +147,7 @@ pub inline fn Store.compare(self, a: Strand, b: Strand) -> Order {
 // Compares strands whose words can't, or that are the same inline strand. Against an inline strand,
 // only a long one's first twelve bytes count, and it comes second if those tie.
 fn Store.less_by_text(self, a: Strand, b: Strand) -> Bool {
+  hint.no_inline()  // See the last comment in `less`.
   if a.is_inline() and b.is_inline() { return false }
   if a.is_inline() { return not strand.words_less(@first_twelve(b), a) }
   if b.is_inline() { return strand.words_less(@first_twelve(a), b) }
