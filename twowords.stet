@@ -3,9 +3,13 @@
 
 pub module
 
+part ties
+
 import hint
+import parallel
+import u128 { U128 }
 import ./lanes
-import ./radix
+import ./radix { Words }
 import ./strand
 import ./survivors { Marks, Moves }
 
@@ -167,45 +171,10 @@ pub fn Store.sort(self, edit strands: [Strand]) {
     every i in 1..strands.size { @bytes(strands[i - 1]) <= @bytes(strands[i]) }
   }
 
-  if strands.all(s => s.is_inline()) { radix.sort(edit strands) } else { @sort_mixed(edit strands) }
-}
-
-// Sorts the two kinds apart and merges them, so that a few long strands don't slow the short ones.
-fn Store.sort_mixed(self, edit strands: [Strand]) {
-  var longs = List<Strand>(), shorts = 0
-  for i in 0..strands.size {
-    s = strands[i]
-    if s.is_inline() {
-      strands[shorts] = s
-      shorts += 1
-    } else {
-      longs.push(s)
-    }
-  }
-
-  radix.sort(edit strands[..shorts])
-  @sort_long(edit longs)
-
-  // Merging from the back never overwrites a short strand that's still to be moved.
-  for longs_left, last_long in reverse longs {
-    while shorts > 0 and @less(last_long, strands[shorts - 1]) {
-      strands[shorts + longs_left] = strands[shorts - 1]
-      shorts -= 1
-    }
-
-    strands[shorts + longs_left] = last_long
-  }
-}
-
-// Sorts by prefix, and then sorts each run that shares a prefix by its text.
-fn Store.sort_long(self, edit strands: [Strand]) {
-  strands.sort_by_int(s => s.prefix())
-  var start = 0
-  for end in 1..=strands.size {
-    if end < strands.size and strands[end].prefix() == strands[start].prefix() { continue }
-    if end - start > 1 { strands[start..end].sort_by(s => @stored(s)) }
-    start = end
-  }
+  // This is byte order, apart from runs that share a prefix and have a long strand in them.
+  has_ties = has_long(strands)
+  radix.sort(edit strands)
+  if has_ties { @break_ties(edit strands) }
 }
 
 // Returns the bytes `from..to`. A long result shares its text with `s`, so nothing is added to the

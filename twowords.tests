@@ -1,3 +1,4 @@
+import random
 import sim
 import tasks
 import ./samples { Sample, expect_text }
@@ -215,10 +216,39 @@ test "sorting agrees with sorting plain bytes" (shared: Sample, samples: List<(B
     if is_shared { shared.bytes().first_items(6) + sample.bytes() } else { sample.bytes() }
   })
 
+  expect_sorted(texts)
+}
+
+fn expect_sorted(texts: [List<u8>]) {
   var store = Store.new()
   var strands = texts.map(text => store.add(text))
   store.sort(edit strands)
   expect strands.map(s => store.bytes(s)) == texts.sorted()
+}
+
+// The strings differ from one base in a few bytes and in where they end, so they tie for a long
+// way.
+test "strands that share most of their text are sorted" (base: Sample, mask: u8, seed: u16) {
+  var rng = random.new(seed)
+  whole = (base.bytes() + [0, 0, 0]).repeat(30)[..90].list()
+  (shortest, rarity) = (rng.below(90), 1 + rng.below(200))
+  expect_sorted(List.filled_by(rng.below(120), _ => {
+    var text = whole[..shortest + rng.below(91 - shortest)].list()
+    if rng.below(rarity) < 20 and text.size > 0 { text[rng.below(text.size)] ^= mask }
+    text
+  }))
+}
+
+test "text that sheds one strand at each level is sorted, after the levels run out" {
+  expect_sorted(List.filled_by(60, i => concat(["a".repeat(13 + 9 * (i * 7 % 60)), "b"])))
+}
+
+test "a run of one prefix can span the parts that the cores share" {
+  set_time_limit(120s)
+  expect_sorted(List.filled_by(part_size + 100, i => {
+    n = i * 7919 % 10_007
+    concat([if i % 100 == 0 { "same, and long " } else if i % 5 == 0 { "same" } else { "" }, "{n}"])
+  }))
 }
 
 test "long strands with different prefixes are sorted without the store" {
@@ -280,6 +310,13 @@ test "a strand that was left out isn't mistaken for the text that takes its plac
   _ = store.add("same prefix, new text")
   expect not store.holds(stale)
   expect_panic(() => store.slice(stale, 0, 5))
+  expect_panic(() => store.trim(stale))
+  expect_panic(() => {
+    var tied = List.filled(2, stale)
+    store.sort(edit tied)
+    tied[0]
+  })
+
   expect_panic(() => {
     var compacting = copy store, kept = [stale]
     compacting.compact(edit kept)
