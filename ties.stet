@@ -145,6 +145,8 @@ fn Store.sort_by_text(self, edit strands: [Strand], known: Size, levels_left: In
   var start = 0
   for end in 1..=strands.size {
     if end < strands.size and excerpts[end].ties_with(excerpts[start]) { continue }
+
+    // allow(deep-input): there are two levels for each bit of the list's size
     if end - start > 1 {
       @sort_by_text(edit strands[start..end], shared + 8, levels_left - 1)
     }

@@ -3,7 +3,7 @@
 
 pub module
 
-part ties
+part sweep, ties
 
 import hint
 import parallel
@@ -322,9 +322,7 @@ pub fn Store.compact(edit self, edit strands: [Strand]) {
     }
   }
 
-  @compact_with((edit keeper) => {
-    for edit s in strands { keeper.keep(edit s) }
-  })
+  @sweep(edit strands)
 }
 
 // Compacts the store for strands that are anywhere in your data. `walk` has to call `keep` on each

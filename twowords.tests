@@ -276,6 +276,32 @@ test "compacting keeps just the text that the survivors use, and shared text onc
   expect store.size() == "quick brown fox jumps".size + last.size()
 }
 
+// The two ways to compact share no code for finding what survives, so each checks the other.
+fn expect_same_as_walk(take store: Store, take strands: List<Strand>) {
+  var walked_store = copy store, walked = copy strands
+  walked_store.compact_with((edit keeper) => {
+    for edit s in walked { keeper.keep(edit s) }
+  })
+
+  store.compact(edit strands)
+  expect strands == walked and store == walked_store
+}
+
+test "compacting a list gives just what a walk over it does" (spans: List<(u8, u8)>) {
+  var store = Store.new()
+  whole = store.add(List.filled_by(300, i => u8.wrap(i * 7)))
+  strands = spans.map(((from, size)) => store.slice(whole, from, Int(from) + size % 40))
+  expect_same_as_walk(store, strands)
+}
+
+test "a list that's shared among the cores is compacted in the same way" {
+  var store = Store.new()
+  whole = store.add(List.filled_by(3000, i => u8.wrap(i * 7)))
+  var strands = List.filled(part_size + 100, Strand.empty())
+  for i in 0..strands.size by 97 { strands[i] = store.slice(whole, i % 2900, i % 2900 + 14) }
+  expect_same_as_walk(store, strands)
+}
+
 data Person { name: Strand, city: Strand }
 
 test "strands in records survive, even if the walk meets one twice" {

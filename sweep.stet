@@ -1,0 +1,62 @@
+// Compacts the store for one list of strands, by visiting them in the order of their text.
+//
+// Unlike a walk, a list can be visited in any order. So this needs no map of the store, and its
+// time doesn't depend on how much is dropped.
+
+part of twowords
+
+// Where a long strand's text starts in the buffer, and where the strand is in its list.
+type Place { start: Size, position: Size }
+
+Place is Words {
+  inline fn words(self) -> U128 { U128 { high: u64(@start), low: u64(@position) } }
+}
+
+fn Store.sweep(edit self, edit strands: [Strand]) {
+  var places = @places_of(strands)
+  radix.sort(edit places)
+
+  // Text that overlaps or touches makes one run, which slides down once its end is known.
+  var kept: Size = 0, run_start: Size = 0, run_end: Size = 0
+  new_base = @base + @buffer.size
+  for i, place in places {
+    ahead = places[min(i + lookahead, places.size - 1)]
+    strands.prefetch(ahead.position)
+    @buffer.prefetch(ahead.start)
+
+    if place.start > run_end {
+      @buffer.copy_items(run_start, kept, run_end - run_start)
+      kept += run_end - run_start
+      run_start = place.start
+    }
+
+    edit s = strands[place.position]
+    run_end = max(run_end, place.start + s.size())
+    s = strand.long(s.prefix(), new_base + kept + (place.start - run_start), s.size())
+  }
+
+  @buffer.copy_items(run_start, kept, run_end - run_start)
+  @buffer.truncate(kept + run_end - run_start)
+  @buffer.shrink_to_fit()
+  @base = new_base
+}
+
+fn Store.places_of(self, strands: [Strand]) -> List<Place> {
+  if strands.size <= part_size { return @places_in_part(strands, 0) }
+  parallel
+    .filled_by(strands.size.ceil_div(part_size), i => {
+      @places_in_part(strands.chunk_up_to(i, part_size), i * part_size)
+    })
+    .flatten()
+}
+
+fn Store.places_in_part(self, strands: [Strand], first_position: Size) -> List<Place> {
+  var places = List<Place>()
+  for i, s in strands {
+    if not s.is_inline() {
+      places.push(Place { start: @start_of(s), position: first_position + i })
+    }
+  }
+
+  places
+}
