@@ -1,7 +1,7 @@
 // Works on the eight bytes of a word at once. A byte is flagged by its top bit.
 
 const ones: u64 = 0x0101_0101_0101_0101
-const top_bits: u64 = 0x8080_8080_8080_8080
+internal const top_bits: u64 = 0x8080_8080_8080_8080
 
 internal type Case = lower | upper
 

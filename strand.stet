@@ -94,6 +94,21 @@ internal inline fn Strand.write(self, edit out: [u8]) {
   out.store_be64(8, @tail)
 }
 
+// Whether an inline strand's text is all ASCII. Its size and padding always are.
+internal inline fn is_ascii(s: Strand) -> Bool { ((s.head | s.tail) & lanes.top_bits) == 0 }
+
+// Returns the text of an inline strand that's all ASCII. The mask changes nothing, but it shows
+// that the bytes needn't be checked as UTF-8.
+internal inline fn ascii_text(s: Strand) -> Text {
+  require s.is_inline(), is_ascii(s)
+
+  bytes = s.unpack()
+  chars: [Ascii; 16] = arrays.filled_by(i => bytes[i] & 0x7f)
+  var text: Text = chars.as_str()
+  text.truncate(s.size())
+  text
+}
+
 // Makes a long strand, given its first four bytes as a big-endian number.
 internal inline fn long(prefix: u32, address: Int, size: LongSize) -> Strand {
   require address >= 0

@@ -80,10 +80,21 @@ pub inline fn Store.with_bytes<R: Owned, E>(self, s: Strand, use: fn([u8]) -> R 
 }
 
 // Returns a copy of a strand's bytes.
-pub fn Store.bytes(self, s: Strand) -> List<u8> { @with_bytes(s, bytes => bytes.list()) }
+pub inline fn Store.bytes(self, s: Strand) -> List<u8> {
+  if not s.is_inline() { return @stored(s).list() }
+
+  // A copy of a fixed size has no branches, so it's quicker to make one and cut it down.
+  var bytes = s.unpack().list()
+  bytes.truncate(s.size())
+  bytes
+}
 
 // Returns a copy of a strand's text, or none if it isn't valid UTF-8.
-pub fn Store.text(self, s: Strand) -> Text? { @bytes(s).into_text() }
+pub inline fn Store.text(self, s: Strand) -> Text? {
+  tested claim if @holds(s) { result == @bytes(s).into_text() }
+
+  if s.is_inline() and strand.is_ascii(s) { strand.ascii_text(s) } else { @bytes(s).into_text() }
+}
 
 // Whether two strands have the same text.
 pub inline fn Store.equals(self, a: Strand, b: Strand) -> Bool {

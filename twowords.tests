@@ -27,6 +27,17 @@ test "bytes that aren't UTF-8 have no text" {
   expect store.text(s) is none and store.bytes(s) == [0xff, 0]
 }
 
+test "text is read back just if it's UTF-8, wherever a character is cut" {
+  whole = "añ€😀b€ñ😀xyz\0"
+  var store = Store.new()
+  s = store.add(whole)
+  for from in 0..=whole.size {
+    for to in from..=whole.size {
+      expect store.text(store.slice(s, from, to)) == whole.bytes[from..to].list().into_text()
+    }
+  }
+}
+
 expect Strand.short("") == Strand.empty() and Strand.empty().is_empty()
 
 // Byte order, written from its definition.
