@@ -41,22 +41,36 @@ fn Store.sweep(edit self, edit strands: [Strand]) {
   @base = new_base
 }
 
+// The long strands are counted first, so that the cores fill one list of just the right size.
 fn Store.places_of(self, strands: [Strand]) -> List<Place> {
-  if strands.size <= part_size { return @places_in_part(strands, 0) }
-  parallel
-    .filled_by(strands.size.ceil_div(part_size), i => {
-      @places_in_part(strands.chunk_up_to(i, part_size), i * part_size)
-    })
-    .flatten()
-}
-
-fn Store.places_in_part(self, strands: [Strand], first_position: Size) -> List<Place> {
-  var places = List<Place>()
-  for i, s in strands {
-    if not s.is_inline() {
-      places.push(Place { start: @start_of(s), position: first_position + i })
-    }
+  blank = Place { start: 0, position: 0 }
+  if strands.size <= part_size {
+    var places = List.filled(count_long(strands), blank)
+    @find_places(strands, 0, edit places)
+    return places
   }
 
+  var total = 0, bounds: List<Int> = [0]
+  for count in count_long_in_parts(strands) {
+    total += count
+    bounds.push(total)
+  }
+
+  var places = List.filled(total, blank)
+  parallel.parts(
+    edit places,
+    bounds,
+    (i, edit part) => @find_places(strands, i * part_size, edit part),
+  )
   places
+}
+
+// Fills `places` with those of the next long strands, starting at a position.
+fn Store.find_places(self, strands: [Strand], from: Size, edit places: [Place]) {
+  var position = from
+  for edit place in places {
+    while strands[position].is_inline() { position += 1 }
+    place = Place { start: @start_of(strands[position]), position }
+    position += 1
+  }
 }

@@ -12,14 +12,18 @@ const max_compared_size = 24
 const lookahead = 32
 
 fn has_long(strands: [Strand]) -> Bool {
-  if strands.size <= part_size { return any_is_long(strands) }
-  parallel.map(strands.chunks(part_size).list(), any_is_long).has(true)
+  if strands.size <= part_size { return count_long(strands) > 0 }
+  count_long_in_parts(strands).any(count => count > 0)
 }
 
-simd fn any_is_long(strands: [Strand]) -> Bool {
-  var found = false
-  for s in strands { found |= not s.is_inline() }
-  found
+fn count_long_in_parts(strands: [Strand]) -> List<Int> {
+  parallel.map(strands.chunks(part_size).list(), count_long)
+}
+
+simd fn count_long(strands: [Strand]) -> Int {
+  var count = 0
+  for s in strands { count += Int(not s.is_inline()) }
+  count
 }
 
 // Puts strands in byte order, given that they're in the order of their words.
@@ -61,18 +65,16 @@ inline fn Store.prefetch_ahead(self, strands: [Strand], i: Int) {
 inline fn Store.sort_run(self, edit strands: [Strand]) {
   if strands.size <= max_compared_size { return @insertion_sort(edit strands) }
 
-  var longs = List<Strand>(), shorts = 0
+  var shorts = 0
   for i in 0..strands.size {
-    s = strands[i]
-    if s.is_inline() {
-      strands[shorts] = s
-      shorts += 1
-    } else {
-      longs.push(s)
-    }
+    if not strands[i].is_inline() { continue }
+    strands.swap(shorts, i)
+    shorts += 1
   }
 
-  @sort_by_text(edit longs, 4, 2 * u64(longs.size).bit_width())
+  @sort_by_text(edit strands[shorts..], 4, 2 * u64(strands.size).bit_width())
+  if shorts == 0 { return }
+  longs = strands[shorts..].list()
 
   // Merging from the back never overwrites a short strand that's still to be moved.
   for longs_left, last_long in reverse longs {
