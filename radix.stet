@@ -80,8 +80,9 @@ fn group_keys<T: Words + Plain>(items: [T], key: BitKey<4>) -> List<u8> {
   }
 
   List.filled_by(counts.size, k => {
-    // However badly the sample misleads, no bucket has both values of the first bit.
-    bucket = seen * (buckets.count - 2) / sample_size + Int(k >= counts.size / 2)
+    // Going by the middle of its share keeps a very common key apart from its neighbors. And
+    // however badly the sample misleads, no bucket has both values of the first bit.
+    bucket = (seen + counts[k] / 2) * (buckets.count - 2) / sample_size + Int(k >= counts.size / 2)
     seen += counts[k]
     u8(bucket)
   })

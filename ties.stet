@@ -78,7 +78,8 @@ inline fn Store.sort_run(self, edit strands: [Strand]) {
 
   // Merging from the back never overwrites a short strand that's still to be moved.
   for longs_left, last_long in reverse longs {
-    while shorts > 0 and @less(last_long, strands[shorts - 1]) {
+    start = @first_twelve(last_long)
+    while shorts > 0 and strand.words_less(start, strands[shorts - 1]) {
       strands[shorts + longs_left] = strands[shorts - 1]
       shorts -= 1
     }
@@ -133,6 +134,7 @@ fn Store.sort_by_text(self, edit strands: [Strand], known: Size, levels_left: In
   decreases levels_left
 
   if strands.size <= max_compared_size { return @insertion_sort(edit strands) }
+  if (every i in 1..strands.size { not @less(strands[i], strands[i - 1]) }) { return }
   if levels_left <= 0 { return strands.sort_with((a, b) => @less(a, b)) }
 
   shared = @shared_size(strands, known)
