@@ -60,7 +60,7 @@ pub inline fn Strand.is_inline(self) -> Bool { @size() <= max_inline_size }
 internal inline fn pack(bytes: [u8]) -> Strand {
   require bytes.size <= max_inline_size
   claim result.size() == bytes.size
-  tested claim every i in 0..12 { i >= bytes.size or result.byte(i) == bytes[i] }
+  claim every i in 0..12 { i >= bytes.size or result.byte(i) == bytes[i] } by { cases bytes.size }
 
   size = bytes.size
   var head: u64 = 0, rest: u64 = 0
@@ -172,7 +172,8 @@ internal inline fn slice(s: Strand, from: InlineSize, to: InlineSize) -> Strand 
   head = (s.head & head_masks[to] & ~head_masks[from]).rotate_left(8 * from)
   tail = (s.tail & tail_masks[to] & ~tail_masks[from]).rotate_left(8 * from)
   stays = tail & head_masks[max(8 - from, 0)]
-  Strand { head: head | (tail ^ stays), tail: stays | u64(to - from) }
+  prove is_padded(head | (tail ^ stays), stays, to - from) by { cases from }
+  from_words(head | (tail ^ stays), stays, to - from)
 }
 
 // Joins two strands whose text fits in one inline strand.
@@ -183,11 +184,47 @@ internal inline fn join(a: Strand, b: Strand) -> Strand {
     result.byte(i) == if i < a.size() { a.byte(i) } else { b.byte(i - a.size()) }
   }
 
-  // The bytes that are rotated off the end of `b`'s head are those that move to the tail.
-  head = b.head.rotate_right(8 * a.size())
-  tail = (b.tail & ~low_half).rotate_right(8 * a.size())
-  moves = head & head_masks[a.size()]
-  Strand { head: a.head | (head ^ moves), tail: (a.tail + u64(b.size())) | moves | tail }
+  size = a.size() + b.size()
+  (a_tail, b_tail) = (a.tail & ~low_half, b.tail & ~low_half)
+  prove is_padded(a.head, a_tail, a.size()) by { cases a.size() }
+  prove is_padded(b.head, b_tail, b.size()) by { cases b.size() }
+  (head, tail) = move_back(b.head, b_tail, b.size(), a.size())
+  prove is_padded(a.head, a_tail, size) by { cases a.size() }
+  from_words(merge(a.head, head, head_masks[size]), merge(a_tail, tail, tail_masks[size]), size)
+}
+
+// Moves text back by `gap` bytes.
+inline fn move_back(head: u64, tail: u64, size: InlineSize, gap: InlineSize) -> (u64, u64) {
+  proved require size + gap <= max_inline_size, is_padded(head, tail, size)
+  claim (result.0 & ~head_masks[size + gap]) == 0 by { cases gap }
+  claim (result.1 & ~tail_masks[size + gap]) == 0 by { cases gap }
+
+  // The bytes that are rotated off the end of the head are those that move to the tail.
+  rotated = head.rotate_right(8 * gap)
+  moves = rotated & head_masks[gap]
+  (rotated ^ moves, moves | tail.rotate_right(8 * gap))
+}
+
+// The mask is only there for the proof.
+inline fn merge(a: u64, b: u64, mask: u64) -> u64 {
+  proved require (a & ~mask) == 0, (b & ~mask) == 0
+  claim (result & ~mask) == 0
+
+  a | b
+}
+
+// Makes an inline strand from its text.
+inline fn from_words(head: u64, tail: u64, size: InlineSize) -> Strand {
+  proved require is_padded(head, tail, size)
+  claim result.size() == size by { cases size }
+
+  prove every i in 0..12 { i < size or word_byte(head, tail | u64(size), i) == 0 } by { cases size }
+  Strand { head, tail: tail | u64(size) }
+}
+
+// Whether two words hold nothing but this many bytes of text.
+spec fn is_padded(head: u64, tail: u64, size: InlineSize) -> Bool {
+  (head & ~head_masks[size]) == 0 and (tail & ~tail_masks[size]) == 0
 }
 
 // Returns the prefix that `a` followed by `b` would have.

@@ -12,17 +12,31 @@ const max_compared_size = 24
 const lookahead = 32
 
 fn has_long(strands: [Strand]) -> Bool {
+  claim if strands.all(s => s.is_inline()) { not result }
+
   if strands.size <= part_size { return count_long(strands) > 0 }
   count_long_in_parts(strands).any(count => count > 0)
 }
 
 fn count_long_in_parts(strands: [Strand]) -> List<Int> {
-  parallel.map(strands.chunks(part_size).list(), count_long)
+  claim if strands.all(s => s.is_inline()) { result.all(count => count == 0) }
+
+  parallel.filled_by(
+    strands.size.ceil_div(part_size),
+    i => count_long(strands.chunk_up_to(i, part_size)),
+  )
 }
 
 simd fn count_long(strands: [Strand]) -> Int {
+  claim if strands.all(s => s.is_inline()) { result == 0 }
+
   var count = 0
-  for s in strands { count += Int(not s.is_inline()) }
+  for s in strands {
+    invariant if strands.all(other => other.is_inline()) { count == 0 }
+
+    count += Int(not s.is_inline())
+  }
+
   count
 }
 

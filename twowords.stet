@@ -98,8 +98,8 @@ pub inline fn Store.text(self, s: Strand) -> Text? {
 
 // Whether two strands have the same text.
 pub inline fn Store.equals(self, a: Strand, b: Strand) -> Bool {
-  tested claim if a.is_inline() or b.is_inline() { Store.stored never called }
-  tested claim if a.is_inline() or b.is_inline() {
+  claim if a.is_inline() or b.is_inline() { Store.stored never called }
+  claim if a.is_inline() or b.is_inline() {
     result
       == (a.size() == b.size() and every i in 0..12 { i >= a.size() or a.byte(i) == b.byte(i) })
   }
@@ -113,9 +113,9 @@ pub inline fn Store.equals(self, a: Strand, b: Strand) -> Bool {
 
 // Whether `a` comes before `b` in byte order.
 pub inline fn Store.less(self, a: Strand, b: Strand) -> Bool {
-  tested claim if a.is_inline() and b.is_inline() { Store.stored never called }
-  tested claim if a.prefix() != b.prefix() { Store.stored never called }
-  tested claim if (a.is_inline() and b.is_inline()) or a.prefix() != b.prefix() {
+  claim if a.is_inline() and b.is_inline() { Store.stored never called }
+  claim if a.prefix() != b.prefix() { Store.stored never called }
+  claim if (a.is_inline() and b.is_inline()) or a.prefix() != b.prefix() {
     result == strand.in_byte_order(a, b)
   }
 
@@ -144,8 +144,8 @@ pub inline fn Store.less(self, a: Strand, b: Strand) -> Bool {
 
 // Says how `a` stands to `b` in byte order.
 pub inline fn Store.compare(self, a: Strand, b: Strand) -> Order {
-  tested claim if a.is_inline() and b.is_inline() { Store.stored never called }
-  tested claim (result == :less) == @less(a, b)
+  claim if a.is_inline() and b.is_inline() { Store.stored never called }
+  claim (result == :less) == @less(a, b)
   tested claim if @holds(a) and @holds(b) { (result == :equal) == (@bytes(a) == @bytes(b)) }
 
   if strand.prefix_less(a, b) { return :less }
@@ -176,7 +176,8 @@ inline fn Store.first_twelve(self, s: Strand) -> Strand {
 // Sorts strands into byte order. Equal long strands may change places. The store is only read for a
 // long strand that starts with the same four bytes as another strand.
 pub fn Store.sort(self, edit strands: [Strand]) {
-  claim if (old strands).all(s => s.is_inline()) { Store.stored never called }
+  claim if (old strands).all(s => s.is_inline()) { Store.break_ties never called }
+  tested claim if (old strands).all(s => s.is_inline()) { Store.stored never called }
   tested claim is_permutation(strands, old strands)
   tested claim if (old strands).all(s => @holds(s)) {
     every i in 1..strands.size { @bytes(strands[i - 1]) <= @bytes(strands[i]) }
