@@ -172,7 +172,6 @@ internal inline fn slice(s: Strand, from: InlineSize, to: InlineSize) -> Strand 
   head = (s.head & head_masks[to] & ~head_masks[from]).rotate_left(8 * from)
   tail = (s.tail & tail_masks[to] & ~tail_masks[from]).rotate_left(8 * from)
   stays = tail & head_masks[max(8 - from, 0)]
-  prove is_padded(head | (tail ^ stays), stays, to - from) by { cases from }
   from_words(head | (tail ^ stays), stays, to - from)
 }
 
@@ -186,10 +185,9 @@ internal inline fn join(a: Strand, b: Strand) -> Strand {
 
   size = a.size() + b.size()
   (a_tail, b_tail) = (a.tail & ~low_half, b.tail & ~low_half)
-  prove is_padded(a.head, a_tail, a.size()) by { cases a.size() }
-  prove is_padded(b.head, b_tail, b.size()) by { cases b.size() }
+  prove is_padded(a.head, a_tail, a.size())
   (head, tail) = move_back(b.head, b_tail, b.size(), a.size())
-  prove is_padded(a.head, a_tail, size) by { cases a.size() }
+  prove is_padded(a.head, a_tail, size)
   from_words(merge(a.head, head, head_masks[size]), merge(a_tail, tail, tail_masks[size]), size)
 }
 
@@ -216,8 +214,9 @@ inline fn merge(a: u64, b: u64, mask: u64) -> u64 {
 // Makes an inline strand from its text.
 inline fn from_words(head: u64, tail: u64, size: InlineSize) -> Strand {
   proved require is_padded(head, tail, size)
-  claim result.size() == size by { cases size }
+  claim result.size() == size
 
+  // This turns the masks into the type's claim on bytes, which is slow to find without the cases.
   prove every i in 0..12 { i < size or word_byte(head, tail | u64(size), i) == 0 } by { cases size }
   Strand { head, tail: tail | u64(size) }
 }

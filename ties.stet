@@ -31,12 +31,7 @@ simd fn count_long(strands: [Strand]) -> Int {
   claim if strands.all(s => s.is_inline()) { result == 0 }
 
   var count = 0
-  for s in strands {
-    invariant if strands.all(other => other.is_inline()) { count == 0 }
-
-    count += Int(not s.is_inline())
-  }
-
+  for s in strands { count += Int(not s.is_inline()) }
   count
 }
 
