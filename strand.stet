@@ -8,7 +8,6 @@
 // bytes are zero, and its size comes last. So as 128-bit numbers, inline strands are in byte order:
 // padding can only tie with real zero bytes, and then the size puts the shorter string first.
 
-import arrays
 import u128 { U128 }
 import ./lanes
 
@@ -22,14 +21,20 @@ internal type InlineSize = Int where 0 <= it <= max_inline_size
 internal type LongSize = Int where max_inline_size < it <= max_size
 
 // For each inline size, the bits of each word that are text.
-const head_masks: [u64; 13] = arrays.filled_by(size => leading_bytes(size))
-const tail_masks: [u64; 13] = arrays.filled_by(size => leading_bytes(size - 8))
+const head_masks: [u64; 13] = text_masks(0)
+const tail_masks: [u64; 13] = text_masks(8)
 
 // For each inline size, multiplying a text's last four bytes by this puts them in the tail.
 const tail_factors: [u64; 13] = [0, 0, 0, 0, 0, 0, 0, 0, 0, 1 << 56, 1 << 48, 1 << 40, 1 << 32]
 
-fn leading_bytes(count: Int) -> u64 {
-  if count >= 8 { u64.max_value() } else { ~(u64.max_value() >> (8 * max(count, 0))) }
+// Returns the masks for the word that starts at this byte.
+fn text_masks(first: Int) -> [u64; 13] {
+  var masks = [u64.max_value(); 13]
+  for size in 0..min(first + 8, 13) {
+    masks[size] = ~(u64.max_value() >> (8 * max(size - first, 0)))
+  }
+
+  masks
 }
 
 // A string of bytes. It isn't Equal outside this package, since two long strands can have the same
@@ -103,7 +108,8 @@ internal inline fn ascii_text(s: Strand) -> Text {
   require s.is_inline(), is_ascii(s)
 
   bytes = s.unpack()
-  chars: [Ascii; 16] = arrays.filled_by(i => bytes[i] & 0x7f)
+  var chars: [Ascii; 16] = [0; 16]
+  for i in 0..16 { chars[i] = bytes[i] & 0x7f }
   var text: Text = chars.as_str()
   text.truncate(s.size())
   text

@@ -5,7 +5,6 @@ pub module
 
 part sweep, ties
 
-import hint
 import parallel
 import u128 { U128 }
 import ./lanes
@@ -161,8 +160,8 @@ pub inline fn Store.compare(self, a: Strand, b: Strand) -> Order {
 
 // Compares strands whose words can't, or that are the same inline strand. Against an inline strand,
 // only a long one's first twelve bytes count, and it comes second if those tie.
-fn Store.less_by_text(self, a: Strand, b: Strand) -> Bool {
-  hint.no_inline()  // See the last comment in `less`.
+// `simd` keeps it from being inlined, which `less` relies on.
+simd fn Store.less_by_text(self, a: Strand, b: Strand) -> Bool {
   if a.is_inline() and b.is_inline() { return false }
   if a.is_inline() { return not strand.words_less(@first_twelve(b), a) }
   if b.is_inline() { return strand.words_less(@first_twelve(a), b) }
