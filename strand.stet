@@ -133,7 +133,7 @@ internal inline fn Strand.prefix(self) -> u32 { u32(@head >> 32) }
 internal inline fn Strand.address(self) -> Int { Int.wrap((@head <<% 32) | (@tail >> 32)) }
 
 // Whether the strands' order as numbers is their byte order.
-internal spec fn words_decide(a: Strand, b: Strand) -> Bool {
+internal inline fn words_decide(a: Strand, b: Strand) -> Bool {
   (a.is_inline() & b.is_inline()) | (a.prefix() != b.prefix())
 }
 

@@ -188,6 +188,15 @@ pub fn Store.sort(self, edit strands: [Strand]) {
   if has_ties { @break_ties(edit strands) }
 }
 
+// Sorts records into the byte order of a strand in each. Those that tie stay in their order. It's
+// quicker than `sort_with` and `less`, since a sort gains nothing from that function's branches.
+pub inline fn Store.sort_by<T: Any>(self, edit items: [T], key: fn(T) -> Strand) {
+  items.sort_with((first, second) => {
+    (a, b) = (key(first), key(second))
+    if strand.words_decide(a, b) { strand.words_less(a, b) } else { @less_by_text(a, b) }
+  })
+}
+
 // Returns the bytes `from..to`. A long result shares its text with `s`, so nothing is added to the
 // store, and the time doesn't depend on the size.
 pub inline fn Store.slice(self, s: Strand, from: Int, to: Int) -> Strand {

@@ -233,8 +233,12 @@ test "sorting agrees with sorting plain bytes" (shared: Sample, samples: List<(B
 fn expect_sorted(texts: [List<u8>]) {
   var store = Store.new()
   var strands = texts.map(text => store.add(text))
+  var records = List.filled_by(texts.size, i => (strands[i], i))
   store.sort(edit strands)
   expect strands.map(s => store.bytes(s)) == texts.sorted()
+
+  store.sort_by(edit records, record => record.0)
+  expect records.map(record => record.1) == texts.sorted_indexes((a, b) => a < b)
 }
 
 // The strings differ from one base in a few bytes and in where they end, so they tie for a long

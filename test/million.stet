@@ -85,9 +85,10 @@ fn run(shape: Shape) {
     i => plain[i] + plain[count - 1 - i],
   )
 
-  // This is how records are sorted, so it times `less` in another setting than a search.
-  var compared = copy strands
+  // These are the two ways to sort records.
+  var compared = copy strands, keyed = copy strands
   (_, compared_time) = timed(() => compared.sort_with((a, b) => store.less(a, b)))
+  (_, keyed_time) = timed(() => store.sort_by(edit keyed, s => s))
 
   (_, sort_time) = timed(() => store.sort(edit strands))
   (_, plain_sort_time) = timed(() => plain.sort_by(bytes => bytes[..]))
@@ -95,6 +96,8 @@ fn run(shape: Shape) {
   report("sort", sort_time, plain_sort_time)
   check("sort by less", store, compared, plain)
   report("by less", compared_time, plain_sort_time)
+  check("sort_by", store, keyed, plain)
+  report("sort_by", keyed_time, plain_sort_time)
 
   size_before = store.size()
   (_, compact_time) = timed(() => store.compact(edit strands))
