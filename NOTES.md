@@ -14,7 +14,7 @@
 6. A string that I left out of a compaction is never read as some other text.
 
 ## Other rules
-- Long strands with equal text may change places in a sort.
+- Long strands with equal text may change places in `sort`.
 - Every compaction makes the long strands that were left out stale, even if no text had to move.
 - Changing the case of a long strand adds nothing to the store if no letter changes. Nor does joining it to an empty one.
 - A call that fails with `TooLong` leaves the store as it was.

@@ -29,7 +29,8 @@ demo/main.stet is a longer example.
 | `store.bytes(s)`, `store.text(s)` | Copy the text out. `text` gives none if it isn't UTF-8. |
 | `store.with_bytes(s, bytes => …)` | Lends the text, without allocating. |
 | `store.equals(a, b)`, `less`, `compare` | Compare in byte order. Strands have no `==` or `<`, since long ones need the store. |
-| `store.sort(edit strands)` | Sorts in byte order. For records, call `sort_with` with `store.less`. |
+| `store.sort(edit strands)` | Sorts in byte order, in place. |
+| `store.sort_by(edit records, r => r.name)` | Sorts records by a strand. Those that tie stay in their order. |
 | `store.slice(s, from, to)` | Takes constant time. A long result shares its text with `s`. |
 | `store.trim(s)`, `trim_start`, `trim_end` | Slice off spaces, tabs, line feeds, form feeds and carriage returns. |
 | `store.join(a, b)` | Joins two strands. If `a` is the last thing in the store, only `b` is copied. |
@@ -54,29 +55,34 @@ store.compact_with((edit keeper) => {
 Use a long strand only with the store that made it. Nothing ties the two together, so with another store it may panic or read the wrong text.
 
 ## Speed
-Times for a million labels, as the median of three runs on one core of a 2.5 GHz Xeon. The figure in brackets is for a `List<u8>` for each label. To run it yourself: `stet build test/million.stet -o tmp/million && tmp/million`.
+bench/catalogue.stet cleans, sorts, searches and compacts four columns of a million labels. These are its milliseconds for each column, as the median of five runs on four cores of a 2 GHz Xeon. To run it yourself: `stet build bench/catalogue.stet -o tmp/catalogue && tmp/catalogue`.
 
-| Milliseconds | sort | slice | trim | upper | join | compact |
-|-|-|-|-|-|-|-|
-| Random words of 3 to 12 bytes | 52 (132) | 7 (14) | 8 (22) | 7 (37) | 23 (81) | 7 |
-| 50 short tags with spaces around them | 26 (117) | 4 (10) | 24 (15) | 5 (28) | 23 (58) | 7 |
-| Paths of 31 bytes with one prefix | 180 (141) | 7 (15) | 13 (20) | 74 (92) | 168 (114) | 142 |
+| Column | add, trim, lower | slice, join | sort | drop repeats | 250,000 searches | compact | read as text |
+|-|-|-|-|-|-|-|-|
+| Names of 3 to 12 letters | 12 | 18 | 11 | 4 | 100 | 1 | 10 |
+| Twelve-byte codes with one prefix | 11 | 15 | 11 | 4 | 99 | 1 | 10 |
+| 300 tags, some with spaces around them | 19 | 13 | 8 | 3 | 16 | 0 | 0 |
+| Names, with one in five a long title or path | 21 | 23 | 18 | 5 | 134 | 11 | 31 |
 
-The gain is in short labels, except when they do have whitespace to trim. Long ones that share a prefix sort and join more slowly than plain lists do. While it runs, `sort` needs a second copy of the list (more for long strands), and `compact` needs a quarter of the store's size and a copy of the text that survives.
+test/million.stet times each call beside a `List<u8>` for each label. There a million short labels sort 11 or 12 times as fast as plain lists, and paths with one prefix 1.7 times.
+
+- **Cores.** `sort` and `compact` use all the cores for a list of tens of thousands of strands or more. On one core, the sorts above take a little over twice as long. The runtime for threads adds about 1 MB to a program.
+- **`less` is tuned for searching a large list.** It branches on strands that start alike, so that the processor can load the next step early. In a list that fits in the cache, that makes a search about 1.5 times slower than it could be. It also makes `sort_with` two or three times slower, so sort records with `store.sort_by`. That's still slow if they're long and share a prefix.
+- **Memory.** `sort` needs about an eighth of the list's size, and 32 bytes for each long strand in a large run with one prefix. `compact` needs 16 bytes for each long strand, and `compact_with` a quarter of the store's size. Both also make a copy of the text that survives.
 
 ## What's proved, and what's only tested
 Proved:
 - Adding twelve bytes or fewer gives an inline strand with exactly those bytes, and leaves the store alone.
 - Every strand of twelve bytes or fewer is inline with its unused bytes zero, however it was made. Slices, joins and changes of case have the right size, and a short join leaves the store alone.
 - `less` gives byte order, zero bytes included, for two inline strands, and for any two whose first four bytes differ, as the strands record them. `equals` is right if either is inline.
-- Comparing, slicing or sorting inline strands never calls the function that fetches text from the store.
-- The masks that find whitespace and change case are right for every word.
+- `equals`, `less`, `compare` and `slice` never call the function that fetches text from the store for inline strands. Nor does `sort` start its step that's given the store, if all the strands are inline.
+- The masks that find whitespace and change case are right for every word. The shortcuts that `trim` takes before it uses them are only tested.
 - `add` and `join` fail exactly when the result would be too long.
 
 Only tested, against plain lists of bytes:
-- Comparing strands that tie on their prefix when one is long, and the order that `sort` gives.
+- Comparing strands that tie on their prefix when one is long, whether `compare` says equal or greater, and the order that `sort` and `sort_by` give.
 - The text that slicing, trimming, joining and changing case give, and that they leave other strands alone.
-- Reading a strand's bytes back, and adding a long one.
+- Reading a strand's bytes or text back, and adding a long one.
 - That compacting changes no survivor's text and keeps nothing else, and that a stale strand is caught.
 
 Indexes, slice ranges and stale strands are checked at run time. slow/largest.stet tries a string of the largest size.
