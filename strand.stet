@@ -172,36 +172,75 @@ internal spec fn in_byte_order(a: Strand, b: Strand) -> Bool {
 internal inline fn slice(s: Strand, from: InlineSize, to: InlineSize) -> Strand {
   require from <= to
   claim result.size() == to - from
-  tested claim every i in 0..12 { i >= to - from or result.byte(i) == s.byte(from + i) }
+  claim every i in 0..to - from { result.byte(i) == s.byte(from + i) }
+
+  (head, tail) = cut(s.head, s.tail, to)
+  (moved_head, moved_tail) = move_forward(head, tail, from)
+  from_words(moved_head, moved_tail, to - from)
+}
+
+// Zeroes all but the first `size` bytes.
+inline fn cut(head: u64, tail: u64, size: InlineSize) -> (u64, u64) {
+  claim (result.1 & low_half) == 0 by { cases size }
+  claim every i in 0..12 {
+    word_byte(result.0, result.1, i) == if i < size { word_byte(head, tail, i) } else { 0 }
+  } by {
+    cases size
+  }
+
+  (head & head_masks[size], tail & tail_masks[size])
+}
+
+// Moves text forward by `gap` bytes, and drops the bytes that were there.
+inline fn move_forward(head: u64, tail: u64, gap: InlineSize) -> (u64, u64) {
+  proved require (tail & low_half) == 0
+  claim (result.1 & low_half) == 0 by { cases gap }
+  claim every i in 0..12 {
+    word_byte(result.0, result.1, i)
+      == if i + gap < 12 { word_byte(head, tail, i + gap) } else { 0 }
+  } by {
+    cases gap, i
+  }
 
   // The bytes that are rotated off the front of the tail are those that move to the head.
-  head = (s.head & head_masks[to] & ~head_masks[from]).rotate_left(8 * from)
-  tail = (s.tail & tail_masks[to] & ~tail_masks[from]).rotate_left(8 * from)
-  stays = tail & head_masks[max(8 - from, 0)]
-  from_words(head | (tail ^ stays), stays, to - from)
+  rotated = (tail & ~tail_masks[gap]).rotate_left(8 * gap)
+  stays = rotated & head_masks[max(8 - gap, 0)]
+  ((head & ~head_masks[gap]).rotate_left(8 * gap) | (rotated ^ stays), stays)
 }
 
 // Joins two strands whose text fits in one inline strand.
 internal inline fn join(a: Strand, b: Strand) -> Strand {
   require a.size() + b.size() <= max_inline_size
   claim result.size() == a.size() + b.size()
-  tested claim every i in 0..12 {
+  claim every i in 0..12 {
     result.byte(i) == if i < a.size() { a.byte(i) } else { b.byte(i - a.size()) }
   }
 
-  size = a.size() + b.size()
-  (a_tail, b_tail) = (a.tail & ~low_half, b.tail & ~low_half)
-  prove is_padded(a.head, a_tail, a.size())
-  (head, tail) = move_back(b.head, b_tail, b.size(), a.size())
-  prove is_padded(a.head, a_tail, size)
-  from_words(merge(a.head, head, head_masks[size]), merge(a_tail, tail, tail_masks[size]), size)
+  (a_head, a_tail) = a.text_words()
+  (b_head, b_tail) = b.text_words()
+  (moved_head, moved_tail) = move_back(b_head, b_tail, a.size())
+  (head, tail) = merge(a_head, a_tail, moved_head, moved_tail)
+  from_words(head, tail, a.size() + b.size())
 }
 
-// Moves text back by `gap` bytes.
-inline fn move_back(head: u64, tail: u64, size: InlineSize, gap: InlineSize) -> (u64, u64) {
-  proved require size + gap <= max_inline_size, is_padded(head, tail, size)
-  claim (result.0 & ~head_masks[size + gap]) == 0 by { cases gap }
-  claim (result.1 & ~tail_masks[size + gap]) == 0 by { cases gap }
+// Returns the words without the size.
+inline fn Strand.text_words(self) -> (u64, u64) {
+  claim (result.1 & low_half) == 0
+  claim every i in 0..12 { word_byte(result.0, result.1, i) == @byte(i) }
+
+  (@head, @tail & ~low_half)
+}
+
+// Moves text back by `gap` bytes, which it has to have room for.
+inline fn move_back(head: u64, tail: u64, gap: InlineSize) -> (u64, u64) {
+  proved require (tail & low_half) == 0
+  proved require every i in 0..12 { i + gap < 12 or word_byte(head, tail, i) == 0 }
+  claim (result.1 & low_half) == 0 by { cases gap }
+  claim every i in 0..12 {
+    word_byte(result.0, result.1, i) == if i < gap { 0 } else { word_byte(head, tail, i - gap) }
+  } by {
+    cases gap, i
+  }
 
   // The bytes that are rotated off the end of the head are those that move to the tail.
   rotated = head.rotate_right(8 * gap)
@@ -209,27 +248,28 @@ inline fn move_back(head: u64, tail: u64, size: InlineSize, gap: InlineSize) -> 
   (rotated ^ moves, moves | tail.rotate_right(8 * gap))
 }
 
-// The mask is only there for the proof.
-inline fn merge(a: u64, b: u64, mask: u64) -> u64 {
-  proved require (a & ~mask) == 0, (b & ~mask) == 0
-  claim (result & ~mask) == 0
+inline fn merge(a_head: u64, a_tail: u64, b_head: u64, b_tail: u64) -> (u64, u64) {
+  claim (result.1 & low_half) == ((a_tail & low_half) | (b_tail & low_half))
+  claim every i in 0..12 {
+    word_byte(result.0, result.1, i)
+      == (word_byte(a_head, a_tail, i) | word_byte(b_head, b_tail, i))
+  }
 
-  a | b
+  (a_head | b_head, a_tail | b_tail)
 }
 
 // Makes an inline strand from its text.
 inline fn from_words(head: u64, tail: u64, size: InlineSize) -> Strand {
-  proved require is_padded(head, tail, size)
+  proved require (tail & low_half) == 0,
+    every i in 0..12 { i < size or word_byte(head, tail, i) == 0 }
   claim result.size() == size
+  claim every i in 0..12 { result.byte(i) == word_byte(head, tail, i) }
 
-  // This turns the masks into the type's claim on bytes, which is slow to find without the cases.
-  prove every i in 0..12 { i < size or word_byte(head, tail | u64(size), i) == 0 } by { cases size }
+  prove every i in 0..12 {
+    word_byte(head, tail | u64(size), i) == word_byte(head, tail, i)
+  }
+
   Strand { head, tail: tail | u64(size) }
-}
-
-// Whether two words hold nothing but this many bytes of text.
-spec fn is_padded(head: u64, tail: u64, size: InlineSize) -> Bool {
-  (head & ~head_masks[size]) == 0 and (tail & ~tail_masks[size]) == 0
 }
 
 // Returns the prefix that `a` followed by `b` would have.
