@@ -18,14 +18,14 @@ fn Store.sweep(edit self, edit strands: [Strand]) {
 
   // Text that overlaps or touches makes one run, which slides down once its end is known.
   var kept: Size = 0, run_start: Size = 0, run_end: Size = 0
-  new_base = @base + @buffer.size
+  new_base = @base + @buffer.bytes().size
   for i, place in places {
     ahead = places[min(i + lookahead, places.size - 1)]
     strands.prefetch(ahead.position)
-    @buffer.prefetch(ahead.start)
+    @buffer.bytes().prefetch(ahead.start)
 
     if place.start > run_end {
-      @buffer.copy_items(run_start, kept, run_end - run_start)
+      @buffer.bytes().copy_items(run_start, kept, run_end - run_start)
       kept += run_end - run_start
       run_start = place.start
     }
@@ -35,9 +35,9 @@ fn Store.sweep(edit self, edit strands: [Strand]) {
     s = strand.long(s.prefix(), new_base + kept + (place.start - run_start), s.size())
   }
 
-  @buffer.copy_items(run_start, kept, run_end - run_start)
-  @buffer.truncate(kept + run_end - run_start)
-  @buffer.shrink_to_fit()
+  @buffer.bytes().copy_items(run_start, kept, run_end - run_start)
+  @buffer.bytes().truncate(kept + run_end - run_start)
+  @buffer.bytes().shrink_to_fit()
   @base = new_base
 }
 

@@ -66,7 +66,7 @@ fn Store.break_ties_in_part(self, edit strands: [Strand]) {
 // An inline strand asks for nothing new, which is quicker than a branch.
 inline fn Store.prefetch_ahead(self, strands: [Strand], i: Int) {
   s = strands[min(i + lookahead, strands.size - 1)]
-  @buffer.prefetch(if s.is_inline() { 0 } else { s.address() -% @base })
+  @buffer.bytes().prefetch(if s.is_inline() { 0 } else { s.address() -% @base })
 }
 
 // Sorts strands with one prefix, of which the inline ones are already in order. The long ones are

@@ -7,6 +7,7 @@ part sweep, ties
 
 import parallel
 import u128 { U128 }
+import ./buffer { Buffer, is_untouched }
 import ./lanes
 import ./radix { Words }
 import ./strand
@@ -36,43 +37,48 @@ pub type Order = less | equal | greater
 
 // Holds the text of long strands. Use a long strand only with the store that made it.
 pub type Store {
-  buffer: List<u8>,
+  buffer: Buffer,
 
   // The address of the buffer's first byte. A compaction moves it past every address that has been
   // given out, so a strand that was left out can never be mistaken for one that's in the buffer.
   base: Int,
 } where base >= 0
 
-pub fn Store.new() -> Store { Store { buffer: [], base: 0 } }
+pub fn Store.new() -> Store { Store { buffer: Buffer.new(), base: 0 } }
 
 // The number of bytes in the store.
-pub fn Store.size(self) -> Size { @buffer.size }
+pub fn Store.size(self) -> Size { @buffer.bytes().size }
 
 // Whether a strand can be read with this store. That's false for a long strand that was left out of
 // a compaction. For one from another store it's usually false, but can be true by chance.
 pub fn Store.holds(self, s: Strand) -> Bool {
+  claim if s.is_inline() { is_untouched() }
+
   if s.is_inline() { return true }
-  start = locate(s, @base, @buffer.size) else return false
-  @buffer.load_be32(start) == s.prefix()
+  start = locate(s, @base, @buffer.bytes().size) else return false
+  @buffer.bytes().load_be32(start) == s.prefix()
 }
 
 // Makes a strand from bytes or text. The store only grows if there are more than twelve bytes.
 pub fn Store.add(edit self, bytes: [u8]) -> Strand fails TooLong {
   claim fails == (bytes.size > max_size)
+  claim if bytes.size <= 12 { is_untouched() }
   claim if succeeds and bytes.size <= 12 { result.spells(bytes) and identical(self, old self) }
   tested claim if succeeds { @bytes(result) == bytes and @holds(result) }
 
   if bytes.size <= max_inline_size { return strand.pack(bytes) }
   if bytes.size > max_size { fail TooLong { size: bytes.size } }
 
-  start = @buffer.size
-  @buffer.extend(bytes)
+  start = @buffer.bytes().size
+  @buffer.bytes().extend(bytes)
   strand.long(bytes.load_be32(0), @base + start, bytes.size)
 }
 
 // Lends a strand's bytes to a closure, without allocating, and returns what the closure does.
 pub inline fn Store.with_bytes<R: Owned, E>(self, s: Strand, use: fn([u8]) -> R fails E) -> R
     fails E {
+  claim if s.is_inline() { is_untouched() } except [use]
+
   if not s.is_inline() { return use(@stored(s)) }
   unpacked = s.unpack()
   use(unpacked[..s.size()])
@@ -80,6 +86,8 @@ pub inline fn Store.with_bytes<R: Owned, E>(self, s: Strand, use: fn([u8]) -> R 
 
 // Returns a copy of a strand's bytes.
 pub inline fn Store.bytes(self, s: Strand) -> List<u8> {
+  claim if s.is_inline() { is_untouched() }
+
   if not s.is_inline() { return @stored(s).list() }
 
   // A copy of a fixed size has no branches, so it's quicker to make one and cut it down.
@@ -90,6 +98,7 @@ pub inline fn Store.bytes(self, s: Strand) -> List<u8> {
 
 // Returns a copy of a strand's text, or none if it isn't valid UTF-8.
 pub inline fn Store.text(self, s: Strand) -> Text? {
+  claim if s.is_inline() { is_untouched() }
   tested claim if @holds(s) { result == @bytes(s).into_text() }
 
   if s.is_inline() and strand.is_ascii(s) { strand.ascii_text(s) } else { @bytes(s).into_text() }
@@ -97,7 +106,7 @@ pub inline fn Store.text(self, s: Strand) -> Text? {
 
 // Whether two strands have the same text.
 pub inline fn Store.equals(self, a: Strand, b: Strand) -> Bool {
-  claim if a.is_inline() or b.is_inline() { Store.stored never called }
+  claim if a.is_inline() or b.is_inline() { is_untouched() }
   claim if a.is_inline() or b.is_inline() {
     result
       == (a.size() == b.size() and every i in 0..12 { i >= a.size() or a.byte(i) == b.byte(i) })
@@ -112,8 +121,8 @@ pub inline fn Store.equals(self, a: Strand, b: Strand) -> Bool {
 
 // Whether `a` comes before `b` in byte order.
 pub inline fn Store.less(self, a: Strand, b: Strand) -> Bool {
-  claim if a.is_inline() and b.is_inline() { Store.stored never called }
-  claim if a.prefix() != b.prefix() { Store.stored never called }
+  claim if a.is_inline() and b.is_inline() { is_untouched() }
+  claim if a.prefix() != b.prefix() { is_untouched() }
   claim if (a.is_inline() and b.is_inline()) or a.prefix() != b.prefix() {
     result == strand.in_byte_order(a, b)
   }
@@ -143,7 +152,8 @@ pub inline fn Store.less(self, a: Strand, b: Strand) -> Bool {
 
 // Says how `a` stands to `b` in byte order.
 pub inline fn Store.compare(self, a: Strand, b: Strand) -> Order {
-  claim if a.is_inline() and b.is_inline() { Store.stored never called }
+  claim if a.is_inline() and b.is_inline() { is_untouched() }
+  claim if a.prefix() != b.prefix() { is_untouched() }
   claim (result == :less) == @less(a, b)
   tested claim if @holds(a) and @holds(b) { (result == :equal) == (@bytes(a) == @bytes(b)) }
 
@@ -175,8 +185,11 @@ inline fn Store.first_twelve(self, s: Strand) -> Strand {
 // Sorts strands into byte order. Equal long strands may change places. The store is only read for a
 // long strand that starts with the same four bytes as another strand.
 pub fn Store.sort(self, edit strands: [Strand]) {
+  // Together, these say that inline strands leave the store untouched. One claim can't, since the
+  // prover doesn't follow calls into a parallel loop.
+  claim never uses buffer.touch except [Store.break_ties]
   claim if (old strands).all(s => s.is_inline()) { Store.break_ties never called }
-  tested claim if (old strands).all(s => s.is_inline()) { Store.stored never called }
+
   tested claim is_permutation(strands, old strands)
   tested claim if (old strands).all(s => @holds(s)) {
     every i in 1..strands.size { @bytes(strands[i - 1]) <= @bytes(strands[i]) }
@@ -191,10 +204,20 @@ pub fn Store.sort(self, edit strands: [Strand]) {
 // Sorts records into the byte order of a strand in each. Those that tie stay in their order. It's
 // quicker than `sort_with` and `less`, since a sort gains nothing from that function's branches.
 pub inline fn Store.sort_by<T: Any>(self, edit items: [T], key: fn(T) -> Strand) {
-  items.sort_with((first, second) => {
-    (a, b) = (key(first), key(second))
-    if strand.words_decide(a, b) { strand.words_less(a, b) } else { @less_by_text(a, b) }
-  })
+  // With the claim on `sorts_before`, these say that inline keys leave the store untouched.
+  claim never uses buffer.touch except [Store.sorts_before, key]
+  claim before Store.sorts_before(_, a, b) {
+    if (old items).all(item => key(item).is_inline()) { a.is_inline() and b.is_inline() }
+  } except [key]
+
+  items.sort_with((a, b) => @sorts_before(key(a), key(b)))
+}
+
+// The same as `less`, with one branch.
+inline fn Store.sorts_before(self, a: Strand, b: Strand) -> Bool {
+  claim if a.is_inline() and b.is_inline() { is_untouched() }
+
+  if strand.words_decide(a, b) { strand.words_less(a, b) } else { @less_by_text(a, b) }
 }
 
 // Returns the bytes `from..to`. A long result shares its text with `s`, so nothing is added to the
@@ -202,7 +225,7 @@ pub inline fn Store.sort_by<T: Any>(self, edit items: [T], key: fn(T) -> Strand)
 pub inline fn Store.slice(self, s: Strand, from: Int, to: Int) -> Strand {
   require 0 <= from <= to <= s.size()
   claim result.size() == to - from
-  claim if s.is_inline() { Store.stored never called }
+  claim if s.is_inline() { is_untouched() }
   tested claim if @holds(s) { @bytes(result) == @bytes(s)[from..to] and @holds(result) }
 
   if s.is_inline() { return strand.slice(s, from, to) }
@@ -214,6 +237,7 @@ pub inline fn Store.slice(self, s: Strand, from: Int, to: Int) -> Strand {
 // Removes ASCII whitespace from both ends: spaces, tabs, line feeds, form feeds and carriage
 // returns. The result is a slice of `s`.
 pub inline fn Store.trim(self, s: Strand) -> Strand {
+  claim if s.is_inline() { is_untouched() }
   tested claim if @holds(s) { @bytes(result) == @bytes(s).trim() }
 
   if not s.is_inline() {
@@ -234,6 +258,7 @@ fn Store.trim_any(self, s: Strand) -> Strand {
 
 // Removes ASCII whitespace from the start.
 pub inline fn Store.trim_start(self, s: Strand) -> Strand {
+  claim if s.is_inline() { is_untouched() }
   tested claim if @holds(s) { @bytes(result) == @bytes(s).trim_start() }
 
   (from, to) = @trimmed_range(s)
@@ -242,6 +267,7 @@ pub inline fn Store.trim_start(self, s: Strand) -> Strand {
 
 // Removes ASCII whitespace from the end.
 pub inline fn Store.trim_end(self, s: Strand) -> Strand {
+  claim if s.is_inline() { is_untouched() }
   tested claim if @holds(s) { @bytes(result) == @bytes(s).trim_end() }
 
   (_, to) = @trimmed_range(s)
@@ -258,6 +284,7 @@ inline fn Store.trimmed_range(self, s: Strand) -> (Size, Size) {
 // is copied, so building up one string takes linear time.
 pub inline fn Store.join(edit self, a: Strand, b: Strand) -> Strand fails TooLong {
   claim fails == (a.size() + b.size() > max_size)
+  claim if a.size() + b.size() <= 12 { is_untouched() }
   claim if succeeds { result.size() == a.size() + b.size() }
   claim if fails or a.size() + b.size() <= 12 { identical(self, old self) }
   tested claim if succeeds and (old self).holds(a) and (old self).holds(b) {
@@ -275,11 +302,11 @@ pub inline fn Store.join(edit self, a: Strand, b: Strand) -> Strand fails TooLon
 inline fn Store.join_inline(edit self, a: Strand, b: Strand) -> Strand {
   require a.is_inline(), b.is_inline(), a.size() + b.size() > max_inline_size
 
-  (start, size) = (@buffer.size, a.size() + b.size())
-  @buffer.extend([u8(0); 32])
-  a.write(edit @buffer[start..start + 16])
-  b.write(edit @buffer[start + a.size()..start + a.size() + 16])
-  @buffer.truncate(start + size)
+  (start, size) = (@buffer.bytes().size, a.size() + b.size())
+  @buffer.bytes().extend([u8(0); 32])
+  a.write(edit @buffer.bytes()[start..start + 16])
+  b.write(edit @buffer.bytes()[start + a.size()..start + a.size() + 16])
+  @buffer.bytes().truncate(start + size)
   strand.long(strand.joined_prefix(a, b), @base + start, size)
 }
 
@@ -289,15 +316,16 @@ fn Store.join_long(edit self, a: Strand, b: Strand) -> Strand {
   if a.is_empty() { return b }
   if b.is_empty() { return a }
 
-  if a.is_inline() or @start_of(a) + a.size() != @buffer.size { @append(a) }
+  if a.is_inline() or @start_of(a) + a.size() != @buffer.bytes().size { @append(a) }
   @append(b)
   size = a.size() + b.size()
-  strand.long(strand.joined_prefix(a, b), @base + @buffer.size - size, size)
+  strand.long(strand.joined_prefix(a, b), @base + @buffer.bytes().size - size, size)
 }
 
 // Changes A to Z into a to z, and leaves all other bytes. A long strand is copied only if it
 // changes.
 pub inline fn Store.lower_ascii(edit self, s: Strand) -> Strand {
+  claim if s.is_inline() { is_untouched() }
   claim result.size() == s.size()
   tested claim if (old self).holds(s) { @bytes(result) == (old self).bytes(s).lower_ascii() }
 
@@ -307,6 +335,7 @@ pub inline fn Store.lower_ascii(edit self, s: Strand) -> Strand {
 // Changes a to z into A to Z, and leaves all other bytes. A long strand is copied only if it
 // changes.
 pub inline fn Store.upper_ascii(edit self, s: Strand) -> Strand {
+  claim if s.is_inline() { is_untouched() }
   claim result.size() == s.size()
   tested claim if (old self).holds(s) { @bytes(result) == (old self).bytes(s).upper_ascii() }
 
@@ -318,16 +347,16 @@ inline fn Store.long_to_case(edit self, s: Strand, case: lanes.Case) -> Strand {
   require not s.is_inline()
 
   if lanes.is_in_case(@stored(s), case) { return s }
-  start = @buffer.size
+  start = @buffer.bytes().size
   if s.size() <= block_size {
     @append_block(@start_of(s))
-    lanes.change_case(edit @buffer[start..start + block_size], case)
+    lanes.change_case(edit @buffer.bytes()[start..start + block_size], case)
   } else {
     @append(s)
-    lanes.change_case(edit @buffer[start..], case)
+    lanes.change_case(edit @buffer.bytes()[start..], case)
   }
 
-  @buffer.truncate(start + s.size())
+  @buffer.bytes().truncate(start + s.size())
   strand.long(u32(lanes.to_case(s.head, case) >> 32), @base + start, s.size())
 }
 
@@ -348,14 +377,14 @@ pub fn Store.compact(edit self, edit strands: [Strand]) {
 // Compacts the store for strands that are anywhere in your data. `walk` has to call `keep` on each
 // one that should survive. It's called twice, first to find them and then to update them.
 pub fn Store.compact_with(edit self, walk: fn(edit Keeper)) {
-  old_size = @buffer.size
+  old_size = @buffer.bytes().size
   var finder = Keeper { base: @base, old_size, pass: :finding(Marks.new(old_size)) }
   walk(edit finder)
   :finding(marks) = take finder.pass else panic("a keeper stays in its pass")
 
   moves = marks.into_moves()
-  moves.apply(edit @buffer)
-  @buffer.shrink_to_fit()
+  moves.apply(edit @buffer.bytes())
+  @buffer.bytes().shrink_to_fit()
 
   var mover = Keeper { base: @base, old_size, pass: :moving(moves) }
   @base += old_size
@@ -392,37 +421,37 @@ pub inline fn Keeper.keep(edit self, edit s: Strand) {
 
 // Copies a strand's text to the end of the buffer.
 inline fn Store.append(edit self, s: Strand) {
-  end = @buffer.size
+  end = @buffer.bytes().size
   if s.is_inline() {
-    @buffer.extend([u8(0); 16])
-    s.write(edit @buffer[end..end + 16])
+    @buffer.bytes().extend([u8(0); 16])
+    s.write(edit @buffer.bytes()[end..end + 16])
   } else if s.size() <= block_size {
     @append_block(@start_of(s))
   } else {
     start = @start_of(s)
-    @buffer.grow_by(s.size(), 0)
-    @buffer.copy_items(start, end, s.size())
+    @buffer.bytes().grow_by(s.size(), 0)
+    @buffer.bytes().copy_items(start, end, s.size())
   }
 
-  @buffer.truncate(end + s.size())
+  @buffer.bytes().truncate(end + s.size())
 }
 
 // Copies a whole block to the end of the buffer. The caller cuts off what it doesn't need.
 inline fn Store.append_block(edit self, start: Size) {
-  end = @buffer.size
-  @buffer.extend([u8(0); block_size])
-  @buffer.copy32(start, end)
-  @buffer.copy32(start + 32, end + 32)
+  end = @buffer.bytes().size
+  @buffer.bytes().extend([u8(0); block_size])
+  @buffer.bytes().copy32(start, end)
+  @buffer.bytes().copy32(start + 32, end + 32)
 }
 
 // Returns a long strand's text.
 inline fn Store.stored(self, s: Strand) -> [u8] {
   start = @start_of(s)
-  @buffer[start..start + s.size()]
+  @buffer.bytes()[start..start + s.size()]
 }
 
 inline fn Store.start_of(self, s: Strand) -> Size {
-  locate(s, @base, @buffer.size) else panic(not_held)
+  locate(s, @base, @buffer.bytes().size) else panic(not_held)
 }
 
 // Returns where a long strand's text starts in a buffer, or none if its address is outside it.

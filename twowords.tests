@@ -384,7 +384,7 @@ fn expect_panic(call: concurrent fn() -> Strand fails TooLong) {
 }
 
 test "an address can need both of its halves" {
-  var store = Store { buffer: [], base: each((1 << 32) - 5, 1 << 62) }
+  var store = Store { buffer: Buffer.new(), base: each((1 << 32) - 5, 1 << 62) }
   whole = store.add("abcdefghijklmnopqrstuvwxyz")
   var kept = [store.slice(whole, 10, 26)]
   store.compact(edit kept)
