@@ -12,6 +12,7 @@
 4. Compacting the store changes no surviving string's text, and keeps only the bytes that the survivors use.
 5. Comparing or sorting short strings never touches the store.
 6. A string that I left out of a compaction is never read as some other text.
+7. Records that tie in `sort_by` stay in their order.
 
 ## Other rules
 - Long strands with equal text may change places in `sort`.

@@ -8,6 +8,8 @@
 // bytes are zero, and its size comes last. So as 128-bit numbers, inline strands are in byte order:
 // padding can only tie with real zero bytes, and then the size puts the shorter string first.
 
+part proofs/strand
+
 import u128 { U128 }
 import ./lanes
 
@@ -145,6 +147,8 @@ internal inline fn prefix_greater(a: Strand, b: Strand) -> Bool { a.head > (b.he
 // Whether two strands are long, with the same size and prefix. Only those can have the same text in
 // different words.
 internal inline fn are_alike_and_long(a: Strand, b: Strand) -> Bool {
+  claim result == (not a.is_inline() and a.size() == b.size() and a.prefix() == b.prefix())
+
   differing = ((a.head ^ b.head) >> 32) | ((a.tail ^ b.tail) & low_half)
   differing < u64(Int(not a.is_inline()))
 }
@@ -322,6 +326,24 @@ internal inline fn to_case(s: Strand, case: lanes.Case) -> Strand {
 // Whether an inline strand has exactly these bytes.
 internal spec fn Strand.spells(self, bytes: [u8]) -> Bool {
   @size() == bytes.size and every i in 0..12 { i >= bytes.size or @byte(i) == bytes[i] }
+}
+
+// The text of an inline strand.
+internal spec fn Strand.inline_text(self) -> [u8] {
+  opaque
+
+  require @is_inline()
+  claim result.size == @size()
+  claim every i in 0..@size() { result[i] == @byte(i) }
+
+  range_list(0, @size()).map(i => @byte(i))
+}
+
+// Whether the words are right for this text: they have all of a short one, and the size and first
+// four bytes of a long one.
+internal spec fn Strand.stands_for(self, text: [u8]) -> Bool {
+  @size() == text.size
+    and if @is_inline() { text == @inline_text() } else { @prefix() == text.load_be32(0) }
 }
 
 // Returns one of the first twelve bytes of the value. The claims use this to say what the text is.

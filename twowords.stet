@@ -3,7 +3,7 @@
 
 pub module
 
-part sweep, ties
+part sweep, ties, proofs/twowords
 
 import parallel
 import u128 { U128 }
@@ -52,6 +52,7 @@ pub fn Store.size(self) -> Size { @buffer.bytes().size }
 // Whether a strand can be read with this store. That's false for a long strand that was left out of
 // a compaction. For one from another store it's usually false, but can be true by chance.
 pub fn Store.holds(self, s: Strand) -> Bool {
+  claim result == s.stands_for(@text_of(s))
   claim if s.is_inline() { is_untouched() }
 
   if s.is_inline() { return true }
@@ -59,12 +60,22 @@ pub fn Store.holds(self, s: Strand) -> Bool {
   @buffer.bytes().load_be32(start) == s.prefix()
 }
 
+// A strand's text, which is what the claims are about. `bytes` is proved to return it.
+pub spec fn Store.text_of(self, s: Strand) -> [u8] {
+  if s.is_inline() { return s.inline_text() }
+  start = locate(s, @base, @buffer.bytes().size) else return []
+  @buffer.bytes()[start..start + s.size()]
+}
+
+// Whether a strand can be read, and has this text.
+pub spec fn Store.reads(self, s: Strand, text: [u8]) -> Bool { @holds(s) and @text_of(s) == text }
+
 // Makes a strand from bytes or text. The store only grows if there are more than twelve bytes.
 pub fn Store.add(edit self, bytes: [u8]) -> Strand fails TooLong {
   claim fails == (bytes.size > max_size)
   claim if bytes.size <= 12 { is_untouched() }
   claim if succeeds and bytes.size <= 12 { result.spells(bytes) and identical(self, old self) }
-  tested claim if succeeds { @bytes(result) == bytes and @holds(result) }
+  claim if succeeds { @reads(result, bytes) }
 
   if bytes.size <= max_inline_size { return strand.pack(bytes) }
   if bytes.size > max_size { fail TooLong { size: bytes.size } }
@@ -77,6 +88,7 @@ pub fn Store.add(edit self, bytes: [u8]) -> Strand fails TooLong {
 // Lends a strand's bytes to a closure, without allocating, and returns what the closure does.
 pub inline fn Store.with_bytes<R: Owned, E>(self, s: Strand, use: fn([u8]) -> R fails E) -> R
     fails E {
+  claim if succeeds { identical(result, use(@text_of(s))) }
   claim if s.is_inline() { is_untouched() } except [use]
 
   if not s.is_inline() { return use(@stored(s)) }
@@ -86,6 +98,7 @@ pub inline fn Store.with_bytes<R: Owned, E>(self, s: Strand, use: fn([u8]) -> R 
 
 // Returns a copy of a strand's bytes.
 pub inline fn Store.bytes(self, s: Strand) -> List<u8> {
+  claim result == @text_of(s)
   claim if s.is_inline() { is_untouched() }
 
   if not s.is_inline() { return @stored(s).list() }
@@ -99,7 +112,7 @@ pub inline fn Store.bytes(self, s: Strand) -> List<u8> {
 // Returns a copy of a strand's text, or none if it isn't valid UTF-8.
 pub inline fn Store.text(self, s: Strand) -> Text? {
   claim if s.is_inline() { is_untouched() }
-  tested claim if @holds(s) { result == @bytes(s).into_text() }
+  claim if @holds(s) { result == @bytes(s).into_text() }
 
   if s.is_inline() and strand.is_ascii(s) { strand.ascii_text(s) } else { @bytes(s).into_text() }
 }
@@ -112,7 +125,9 @@ pub inline fn Store.equals(self, a: Strand, b: Strand) -> Bool {
       == (a.size() == b.size() and every i in 0..12 { i >= a.size() or a.byte(i) == b.byte(i) })
   }
 
-  tested claim if @holds(a) and @holds(b) { result == (@bytes(a) == @bytes(b)) }
+  claim if @holds(a) and @holds(b) { result == (@text_of(a) == @text_of(b)) }
+
+  proof words_agree_with_text(self, a, b)
 
   // This has one branch, and it's seldom taken, whichever way the answer goes.
   if strand.are_alike_and_long(a, b) { return a == b or @stored(a) == @stored(b) }
@@ -127,7 +142,9 @@ pub inline fn Store.less(self, a: Strand, b: Strand) -> Bool {
     result == strand.in_byte_order(a, b)
   }
 
-  tested claim if @holds(a) and @holds(b) { result == (@bytes(a) < @bytes(b)) }
+  claim if @holds(a) and @holds(b) { result == (@text_of(a) < @text_of(b)) }
+
+  proof words_agree_with_text(self, a, b)
 
   // A binary search meets strands that differ at once while it's still in the cache, and a branch
   // there would only be mispredicted.
@@ -155,8 +172,15 @@ pub inline fn Store.compare(self, a: Strand, b: Strand) -> Order {
   claim if a.is_inline() and b.is_inline() { is_untouched() }
   claim if a.prefix() != b.prefix() { is_untouched() }
   claim (result == :less) == @less(a, b)
-  tested claim if @holds(a) and @holds(b) { (result == :equal) == (@bytes(a) == @bytes(b)) }
+  claim if @holds(a) and @holds(b) {
+    match result {
+      :less => @text_of(a) < @text_of(b)
+      :equal => @text_of(a) == @text_of(b)
+      :greater => @text_of(a) > @text_of(b)
+    }
+  }
 
+  proof words_agree_with_text(self, a, b)
   if strand.prefix_less(a, b) { return :less }
   if strand.prefix_greater(a, b) { return :greater }
   if a.is_inline() and b.is_inline() {
@@ -172,6 +196,16 @@ pub inline fn Store.compare(self, a: Strand, b: Strand) -> Order {
 // only a long one's first twelve bytes count, and it comes second if those tie.
 // `simd` keeps it from being inlined, which `less` relies on.
 simd fn Store.less_by_text(self, a: Strand, b: Strand) -> Bool {
+  claim if @holds(a) and @holds(b) and not (a.is_inline() and b.is_inline()) {
+    result == (@text_of(a) < @text_of(b))
+  } by {
+    if a.is_inline() {
+      twelve_bytes_decide(self, a, b)
+    } else if b.is_inline() {
+      twelve_bytes_decide(self, b, a)
+    }
+  }
+
   if a.is_inline() and b.is_inline() { return false }
   if a.is_inline() { return not strand.words_less(@first_twelve(b), a) }
   if b.is_inline() { return strand.words_less(@first_twelve(a), b) }
@@ -179,6 +213,9 @@ simd fn Store.less_by_text(self, a: Strand, b: Strand) -> Bool {
 }
 
 inline fn Store.first_twelve(self, s: Strand) -> Strand {
+  require not s.is_inline()
+  claim result.stands_for(@text_of(s)[..12])
+
   strand.pack(@stored(s)[..max_inline_size])
 }
 
@@ -204,19 +241,44 @@ pub fn Store.sort(self, edit strands: [Strand]) {
 // Sorts records into the byte order of a strand in each. Those that tie stay in their order. It's
 // quicker than `sort_with` and `less`, since a sort gains nothing from that function's branches.
 pub inline fn Store.sort_by<T: Any>(self, edit items: [T], key: fn(T) -> Strand) {
+  claim is_permutation(items, old items)
+  claim if (old items).all(item => @holds(key(item))) {
+    items.sorted((a, b) => @text_of(key(a)) < @text_of(key(b)))
+  }
+
+  tested claim if (old items).all(item => @holds(key(item))) {
+    keeps_ties(items, old items, (a, b) => @text_of(key(a)) < @text_of(key(b)))
+  }
+
   // With the claim on `sorts_before`, these say that inline keys leave the store untouched.
   claim never uses buffer.touch except [Store.sorts_before, key]
   claim before Store.sorts_before(_, a, b) {
     if (old items).all(item => key(item).is_inline()) { a.is_inline() and b.is_inline() }
   } except [key]
 
+  prove if (old items).all(item => @holds(key(item))) {
+    every a in items {
+      every b in items { @sorts_before(key(a), key(b)) returns _ }
+    }
+  }
+
+  prove if (old items).all(item => @holds(key(item))) {
+    is_strict_weak_order(items, (a, b) => @sorts_before(key(a), key(b)))
+  }
+
   items.sort_with((a, b) => @sorts_before(key(a), key(b)))
+  prove if (old items).all(item => @holds(key(item))) { items.all(item => @holds(key(item))) }
+  prove if (old items).all(item => @holds(key(item))) {
+    items.sorted((a, b) => @sorts_before(key(a), key(b)))
+  }
 }
 
 // The same as `less`, with one branch.
 inline fn Store.sorts_before(self, a: Strand, b: Strand) -> Bool {
+  claim if @holds(a) and @holds(b) { result == (@text_of(a) < @text_of(b)) }
   claim if a.is_inline() and b.is_inline() { is_untouched() }
 
+  proof words_agree_with_text(self, a, b)
   if strand.words_decide(a, b) { strand.words_less(a, b) } else { @less_by_text(a, b) }
 }
 
@@ -393,7 +455,7 @@ pub fn Store.compact_with(edit self, walk: fn(edit Keeper)) {
 
 // What `compact_with` lends to its closure. Its base and size are the store's before the
 // compaction.
-pub unique type Keeper { base: Int, old_size: Size, pass: Pass }
+pub unique type Keeper { base: Int, old_size: Size, pass: Pass } where base >= 0
 
 type Pass = finding(Marks) | moving(Moves)
 
@@ -446,6 +508,9 @@ inline fn Store.append_block(edit self, start: Size) {
 
 // Returns a long strand's text.
 inline fn Store.stored(self, s: Strand) -> [u8] {
+  require not s.is_inline()
+  claim result == @text_of(s) and result.size == s.size()
+
   start = @start_of(s)
   @buffer.bytes()[start..start + s.size()]
 }
@@ -456,6 +521,8 @@ inline fn Store.start_of(self, s: Strand) -> Size {
 
 // Returns where a long strand's text starts in a buffer, or none if its address is outside it.
 inline fn locate(s: Strand, base: Int, buffer_size: Size) -> Size? {
+  require base >= 0
+
   if s.address() < base or s.address() - base > buffer_size - s.size() { return none }
   s.address() - base
 }

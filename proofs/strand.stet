@@ -1,0 +1,75 @@
+// Lemmas that tie a strand's words to its text.
+
+part of strand
+
+// The prefix is the value's first four bytes.
+internal proof fn prefix_has_bytes(s: Strand) {
+  claim s.prefix()
+    == 0x100_0000 * Int(s.byte(0))
+      + 0x1_0000 * Int(s.byte(1))
+      + 0x100 * Int(s.byte(2))
+      + Int(s.byte(3)) by bits
+}
+
+// Inline or long, the value starts with its text's first four bytes, padded with zeros.
+internal proof fn starts_with_text(s: Strand, text: [u8]) {
+  require s.stands_for(text)
+  claim every i in 0..4 {
+    s.byte(i) == if i < text.size { text[i] } else { 0 }
+  }
+
+  prefix_has_bytes(s)
+}
+
+// An inline text has just one form, and equal long ones have the same size and prefix.
+internal proof fn same_text(a: Strand, b: Strand, a_text: [u8], b_text: [u8]) {
+  require a.stands_for(a_text), b.stands_for(b_text)
+  claim if a.is_inline() or b.is_inline() { (a_text == b_text) == (a == b) }
+  claim if a_text == b_text { a.size() == b.size() and a.prefix() == b.prefix() }
+
+  same_bytes(a, b)
+}
+
+proof fn same_bytes(a: Strand, b: Strand) {
+  claim if a.size() == b.size() and every i in 0..12 { a.byte(i) == b.byte(i) } {
+    a.head == b.head and a.tail == b.tail
+  }
+}
+
+// Where the words decide, they give the order of the whole texts.
+internal proof fn words_give_order(a: Strand, b: Strand, a_text: [u8], b_text: [u8]) {
+  require a.stands_for(a_text), b.stands_for(b_text)
+  claim if words_decide(a, b) { words_less(a, b) == (a_text < b_text) }
+
+  same_text(a, b, a_text, b_text)
+  if words_decide(a, b) {
+    if words_less(a, b) {
+      lesser_words(a, b, a_text, b_text)
+    } else if a != b {
+      lesser_words(b, a, b_text, a_text)
+    }
+  }
+}
+
+proof fn lesser_words(a: Strand, b: Strand, a_text: [u8], b_text: [u8]) {
+  require a.stands_for(a_text), b.stands_for(b_text), words_decide(a, b), words_less(a, b)
+  claim a_text < b_text
+
+  starts_with_text(a, a_text)
+  starts_with_text(b, b_text)
+  prefix_has_bytes(a)
+  prefix_has_bytes(b)
+  prove in_byte_order(a, b)
+  prove every i in 0..12 {
+    if i < b.size()
+        and i <= a.size()
+        and (i == a.size() or a.byte(i) < b.byte(i))
+        and (every j in 0..12 { j >= i or a.byte(j) == b.byte(j) }) {
+      a_text < b_text
+    }
+  } by {
+    prove i < 4 or (a.is_inline() and b.is_inline())
+    prove a_text[..i] == b_text[..i]
+    less_past(a_text, b_text, i)
+  }
+}
