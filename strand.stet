@@ -284,33 +284,111 @@ internal inline fn joined_prefix(a: Strand, b: Strand) -> u32 {
 // A quick test that settles most inline strands: both ends are above all whitespace.
 internal inline fn is_plainly_trimmed(s: Strand) -> Bool {
   require s.is_inline()
+  claim if result { s.inline_text().trim() == s.inline_text() }
 
-  last_word = if s.size() <= 8 { s.head } else { s.tail }
-  s.head >= u64('!') << 56 and u8.wrap(last_word.rotate_left(8 * s.size())) > ' '
+  is_plain = ends_are_above_spaces(s.head, s.tail, s.size())
+  proof if is_plain { trims_to(s.inline_text(), 0, s.size()) }
+  is_plain
+}
+
+inline fn ends_are_above_spaces(head: u64, tail: u64, size: InlineSize) -> Bool {
+  claim if result and size > 0 {
+    word_byte(head, tail, 0) > ' ' and word_byte(head, tail, size - 1) > ' '
+  } by {
+    cases size
+  }
+
+  last_word = if size <= 8 { head } else { tail }
+  head >= u64('!') << 56 and u8.wrap(last_word.rotate_left(8 * size)) > ' '
 }
 
 // Removes the spaces from both ends of an inline strand, but no other whitespace.
 internal inline fn trim_spaces(s: Strand) -> Strand {
   require s.is_inline()
+  claim result.is_inline()
+  claim result.inline_text().trim() == s.inline_text().trim()
 
   // The bytes that are left are zero just where the text has a space, or has ended.
-  head = (s.head ^ spaces) & head_masks[s.size()]
-  tail = (s.tail ^ spaces) & tail_masks[s.size()]
-  if (head | tail) == 0 { return Strand.empty() }
+  (unspaced_head, unspaced_tail) = unspace(s.head, s.tail)
+  (head, tail) = cut(unspaced_head, unspaced_tail, s.size())
+  if (head | tail) == 0 {
+    prove every i in 0..12 { word_byte(head, tail, i) == 0 }
+    proof trim_ignores_margins(s.inline_text(), 0, 0)
+    return Strand.empty()
+  }
+
+  (from, to) = nonzero_range(head, tail)
+  proof trim_ignores_margins(s.inline_text(), from, to)
+  prove slice(s, from, to).inline_text() == s.inline_text()[from..to]
+  slice(s, from, to)
+}
+
+// Swaps spaces and zero bytes, and scrambles the rest.
+inline fn unspace(head: u64, tail: u64) -> (u64, u64) {
+  claim every i in 0..12 {
+    (word_byte(result.0, result.1, i) == 0) == (word_byte(head, tail, i) == ' ')
+  }
+
+  (head ^ spaces, tail ^ spaces)
+}
+
+// Returns the range from the first byte that isn't zero to the last.
+inline fn nonzero_range(head: u64, tail: u64) -> (InlineSize, InlineSize) {
+  require (head | tail) != 0, (tail & low_half) == 0
+  claim result.0 < result.1
+  claim word_byte(head, tail, result.1 - 1) != 0
+  claim every i in 0..12 { result.0 <= i < result.1 or word_byte(head, tail, i) == 0 }
+
   before = if head != 0 { head.leading_zeros() } else { 64 + tail.leading_zeros() }
   after = if tail != 0 { tail.trailing_zeros() } else { 64 + head.trailing_zeros() }
-  slice(s, before / 8, 16 - after / 8)
+  (before / 8, 16 - after / 8)
 }
 
 // Returns where an inline strand's text starts and ends, without the whitespace around it. If it's
 // all whitespace, both are 0.
 internal inline fn trimmed_range(s: Strand) -> (InlineSize, InlineSize) {
   require s.is_inline()
+  claim result.0 <= result.1 <= s.size()
+  claim is_trimmed_range(s.inline_text(), result.0, result.1)
 
-  blanks = u32(lanes.space_bits(s.head)) | (u32(lanes.space_bits(s.tail)) << 8)
-  others = ~blanks & ((u32(1) << s.size()) - 1)
+  clear_range(space_bits(s.head, s.tail), s.size())
+}
+
+// Returns a bit for each byte that's whitespace.
+inline fn space_bits(head: u64, tail: u64) -> u32 {
+  claim every i in 0..12 {
+    (((result >> i) & 1) == 1) == word_byte(head, tail, i).is_space()
+  }
+
+  u32(lanes.space_bits(head)) | (u32(lanes.space_bits(tail)) << 8)
+}
+
+// Of the lowest `size` bits, returns the range from the first that's clear to the last.
+inline fn clear_range(bits: u32, size: InlineSize) -> (InlineSize, InlineSize) {
+  claim result.0 <= result.1 <= size
+  claim every i in 0..12 {
+    i >= size or result.0 <= i < result.1 or ((bits >> i) & 1) == 1
+  }
+
+  claim result.1 == 0
+    or (result.0 < result.1
+      and ((bits >> result.0) & 1) == 0
+      and ((bits >> (result.1 - 1)) & 1) == 0)
+
+  others = ~bits & ((u32(1) << size) - 1)
   end = 32 - others.leading_zeros()
   (min(others.trailing_zeros(), end), end)
+}
+
+// Whether there's only whitespace outside this range, and none at its ends. If there's nothing
+// else, it's `0..0`.
+internal spec fn is_trimmed_range(text: [u8], from: Int, to: Int) -> Bool {
+  has_blank_margins(text, from, to)
+    and (to == 0 or (from < to and not text[from].is_space() and not text[to - 1].is_space()))
+}
+
+spec fn has_blank_margins(text: [u8], from: Int, to: Int) -> Bool {
+  0 <= from <= to <= text.size and every i in 0..text.size { from <= i < to or text[i].is_space() }
 }
 
 // Puts an inline strand's letters in one case. Its size and padding aren't letters, so need no

@@ -288,7 +288,7 @@ pub inline fn Store.slice(self, s: Strand, from: Int, to: Int) -> Strand {
   require 0 <= from <= to <= s.size()
   claim result.size() == to - from
   claim if s.is_inline() { is_untouched() }
-  tested claim if @holds(s) { @bytes(result) == @bytes(s)[from..to] and @holds(result) }
+  claim if @holds(s) { @reads(result, @text_of(s)[from..to]) }
 
   if s.is_inline() { return strand.slice(s, from, to) }
   part = @stored(s)[from..to]
@@ -300,10 +300,11 @@ pub inline fn Store.slice(self, s: Strand, from: Int, to: Int) -> Strand {
 // returns. The result is a slice of `s`.
 pub inline fn Store.trim(self, s: Strand) -> Strand {
   claim if s.is_inline() { is_untouched() }
-  tested claim if @holds(s) { @bytes(result) == @bytes(s).trim() }
+  claim if @holds(s) { @reads(result, @text_of(s).trim()) }
 
   if not s.is_inline() {
     text = @stored(s)
+    proof if text[0] > ' ' and text[text.size - 1] > ' ' { strand.trims_to(text, 0, text.size) }
     return if text[0] > ' ' and text[text.size - 1] > ' ' { s } else { @trim_any(s) }
   }
 
@@ -314,29 +315,38 @@ pub inline fn Store.trim(self, s: Strand) -> Strand {
 
 // Trims whatever the quick tests in `trim` don't settle.
 fn Store.trim_any(self, s: Strand) -> Strand {
+  claim if @holds(s) { @reads(result, @text_of(s).trim()) }
+  claim if s.is_inline() { is_untouched() }
+
   (from, to) = @trimmed_range(s)
+  proof strand.trims_to(@text_of(s), from, to)
   @slice(s, from, to)
 }
 
 // Removes ASCII whitespace from the start.
 pub inline fn Store.trim_start(self, s: Strand) -> Strand {
   claim if s.is_inline() { is_untouched() }
-  tested claim if @holds(s) { @bytes(result) == @bytes(s).trim_start() }
+  claim if @holds(s) { @reads(result, @text_of(s).trim_start()) }
 
   (from, to) = @trimmed_range(s)
+  proof strand.trims_to(@text_of(s), from, to)
   if from == to { Strand.empty() } else { @slice(s, from, s.size()) }
 }
 
 // Removes ASCII whitespace from the end.
 pub inline fn Store.trim_end(self, s: Strand) -> Strand {
   claim if s.is_inline() { is_untouched() }
-  tested claim if @holds(s) { @bytes(result) == @bytes(s).trim_end() }
+  claim if @holds(s) { @reads(result, @text_of(s).trim_end()) }
 
-  (_, to) = @trimmed_range(s)
+  (_from, to) = @trimmed_range(s)
+  proof strand.trims_to(@text_of(s), _from, to)
   @slice(s, 0, to)
 }
 
 inline fn Store.trimmed_range(self, s: Strand) -> (Size, Size) {
+  claim result.0 <= result.1 <= s.size()
+  claim strand.is_trimmed_range(@text_of(s), result.0, result.1)
+
   if s.is_inline() { return strand.trimmed_range(s) }
   left = @stored(s).trim_end()
   (left.size - left.trim_start().size, left.size)

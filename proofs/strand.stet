@@ -73,3 +73,31 @@ proof fn lesser_words(a: Strand, b: Strand, a_text: [u8], b_text: [u8]) {
     less_past(a_text, b_text, i)
   }
 }
+
+// The range is the one that std's functions leave.
+internal proof fn trims_to(text: [u8], from: Int, to: Int) {
+  require is_trimmed_range(text, from, to)
+  claim text.trim() == text[from..to]
+  claim text.trim_end() == text[..to]
+  claim text.trim_start() == if from == to { [] } else { text[from..] }
+}
+
+// Dropping some whitespace first doesn't change what `trim` gives.
+proof fn trim_ignores_margins(text: [u8], from: Int, to: Int) {
+  require has_blank_margins(text, from, to)
+  claim text[from..to].trim() == text.trim()
+  decreases to - from
+
+  if from == to {
+    trims_to(text, 0, 0)
+  } else if text[from].is_space() {
+    trim_ignores_margins(text, from + 1, to)
+    trim_ignores_margins(text[from..to], 1, to - from)
+  } else if text[to - 1].is_space() {
+    trim_ignores_margins(text, from, to - 1)
+    trim_ignores_margins(text[from..to], 0, to - from - 1)
+  } else {
+    trims_to(text, from, to)
+    trims_to(text[from..to], 0, to - from)
+  }
+}
