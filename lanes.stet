@@ -42,24 +42,72 @@ internal inline fn to_case(word: u64, case: Case) -> u64 {
 // Whether `to_case` would leave the bytes as they are. The last word may overlap the one before it.
 internal inline fn is_in_case(bytes: [u8], case: Case) -> Bool {
   require bytes.size >= 8
+  claim result == every byte in bytes { byte_in_case(byte, case) == byte }
 
   last = bytes.size - 8
   for at in 0..last by 8 {
-    word = bytes.load_le64(at)
-    if to_case(word, case) != word { return false }
+    invariant every i in 0..at { byte_in_case(bytes[i], case) == bytes[i] }
+
+    if not is_word_in_case(bytes, at, case) { return false }
   }
 
-  to_case(bytes.load_le64(last), case) == bytes.load_le64(last)
+  is_word_in_case(bytes, last, case)
+}
+
+inline fn is_word_in_case(bytes: [u8], at: Int, case: Case) -> Bool {
+  require 0 <= at <= bytes.size - 8
+  claim result == every i in at..at + 8 { byte_in_case(bytes[i], case) == bytes[i] }
+
+  word = bytes.load_le64(at)
+  proof loaded_word_has_bytes(bytes, at)
+  proof bytes_in_case(word, case)
+  to_case(word, case) == word
 }
 
 // Puts all the ASCII letters in one case. The last word may overlap the one before it.
 internal inline fn change_case(edit bytes: [u8], case: Case) {
   require bytes.size >= 8
+  claim bytes == in_case(old bytes, case)
 
   last = bytes.size - 8
   last_word = bytes.load_le64(last)
-  for at in 0..last by 8 { bytes.store_le64(at, to_case(bytes.load_le64(at), case)) }
-  bytes.store_le64(last, to_case(last_word, case))
+  proof loaded_word_has_bytes(bytes, last)
+  for at in 0..last by 8 {
+    invariant every i in 0..bytes.size {
+      bytes[i] == if i < at { byte_in_case((old bytes)[i], case) } else { (old bytes)[i] }
+    }
+
+    proof loaded_word_has_bytes(bytes, at)
+    store_in_case(edit bytes, at, bytes.load_le64(at), case)
+  }
+
+  store_in_case(edit bytes, last, last_word, case)
+}
+
+inline fn store_in_case(edit bytes: [u8], at: Int, word: u64, case: Case) {
+  require 0 <= at <= bytes.size - 8
+  claim every i in 0..bytes.size {
+    bytes[i]
+      == if at <= i < at + 8 { byte_in_case(byte_of(word, i - at), case) } else { (old bytes)[i] }
+  }
+
+  bytes.store_le64(at, to_case(word, case))
+  proof loaded_word_has_bytes(bytes, at)
+  proof bytes_in_case(word, case)
+}
+
+// The claim on `to_case`, for bytes that are numbered as they're loaded.
+proof fn bytes_in_case(word: u64, case: Case) {
+  claim every i in 0..8 {
+    byte_of(to_case(word, case), i) == byte_in_case(byte_of(word, i), case)
+  }
+
+  claim (to_case(word, case) == word)
+    == every i in 0..8 { byte_of(to_case(word, case), i) == byte_of(word, i) }
+}
+
+internal spec fn in_case(text: [u8], case: Case) -> [u8] {
+  text.map(byte => byte_in_case(byte, case))
 }
 
 // The rule for one byte, which only claims use.

@@ -96,6 +96,7 @@ internal inline fn Strand.unpack(self) -> [u8; 16] {
 
 internal inline fn Strand.write(self, edit out: [u8]) {
   require out.size == 16
+  claim every i in 0..12 { out[i] == @byte(i) }
 
   out.store_be64(0, @head)
   out.store_be64(8, @tail)
@@ -279,6 +280,11 @@ inline fn from_words(head: u64, tail: u64, size: InlineSize) -> Strand {
 // Returns the prefix that `a` followed by `b` would have.
 internal inline fn joined_prefix(a: Strand, b: Strand) -> u32 {
   a.prefix() | u32((b.head >> 32) >> (8 * min(a.size(), 4)))
+}
+
+// Returns the prefix that a strand would have with its letters in one case.
+internal inline fn prefix_in_case(s: Strand, case: lanes.Case) -> u32 {
+  u32(lanes.to_case(s.head, case) >> 32)
 }
 
 // A quick test that settles most inline strands: both ends are above all whitespace.

@@ -43,6 +43,8 @@ pub type Store {
   // given out, so a strand that was left out can never be mistaken for one that's in the buffer.
   base: Int,
 } where base >= 0
+  // Only a compaction changes text that's already there.
+  claim every pub method except [compact, compact_with] { @extends(old self) }
 
 pub fn Store.new() -> Store { Store { buffer: Buffer.new(), base: 0 } }
 
@@ -69,6 +71,17 @@ pub spec fn Store.text_of(self, s: Strand) -> [u8] {
 
 // Whether a strand can be read, and has this text.
 pub spec fn Store.reads(self, s: Strand, text: [u8]) -> Bool { @holds(s) and @text_of(s) == text }
+
+// Whether this is an earlier store with text added at its end. `keeps_text` says what follows.
+pub spec fn Store.extends(self, earlier: Store) -> Bool {
+  @base == earlier.base and earlier.buffer.bytes().is_prefix_of(@buffer.bytes())
+}
+
+// Adding to a store changes no strand's text.
+pub proof fn keeps_text(earlier: Store, later: Store, s: Strand) {
+  require later.extends(earlier)
+  claim if earlier.holds(s) { later.reads(s, earlier.text_of(s)) }
+}
 
 // Makes a strand from bytes or text. The store only grows if there are more than twelve bytes.
 pub fn Store.add(edit self, bytes: [u8]) -> Strand fails TooLong {
@@ -359,8 +372,8 @@ pub inline fn Store.join(edit self, a: Strand, b: Strand) -> Strand fails TooLon
   claim if a.size() + b.size() <= 12 { is_untouched() }
   claim if succeeds { result.size() == a.size() + b.size() }
   claim if fails or a.size() + b.size() <= 12 { identical(self, old self) }
-  tested claim if succeeds and (old self).holds(a) and (old self).holds(b) {
-    @bytes(result) == (old self).bytes(a) + (old self).bytes(b) and @holds(result)
+  claim if succeeds and (old self).holds(a) and (old self).holds(b) {
+    @reads(result, (old self).text_of(a) + (old self).text_of(b))
   }
 
   size = a.size() + b.size()
@@ -373,25 +386,51 @@ pub inline fn Store.join(edit self, a: Strand, b: Strand) -> Strand fails TooLon
 // overwrites the first one's padding, so no copy depends on a size.
 inline fn Store.join_inline(edit self, a: Strand, b: Strand) -> Strand {
   require a.is_inline(), b.is_inline(), a.size() + b.size() > max_inline_size
+  claim @extends(old self) and result.size() == a.size() + b.size()
+  claim @reads(result, a.inline_text() + b.inline_text())
 
   (start, size) = (@buffer.bytes().size, a.size() + b.size())
   @buffer.bytes().extend([u8(0); 32])
   a.write(edit @buffer.bytes()[start..start + 16])
   b.write(edit @buffer.bytes()[start + a.size()..start + a.size() + 16])
   @buffer.bytes().truncate(start + size)
-  strand.long(strand.joined_prefix(a, b), @base + start, size)
+  prove @buffer.bytes()[start..] == a.inline_text() + b.inline_text()
+  proof strand.joined_prefix_is_right(a, b, a.inline_text(), b.inline_text())
+  @last_text(strand.joined_prefix(a, b), size)
+}
+
+// Makes a strand for the text that the buffer ends with.
+inline fn Store.last_text(self, prefix: u32, size: strand.LongSize) -> Strand {
+  proved require size <= @buffer.bytes().size
+  spec text = @buffer.bytes()[@buffer.bytes().size - size..]
+  claim result.size() == size
+  claim if prefix == text.load_be32(0) { @reads(result, text) }
+
+  strand.long(prefix, @base + (@buffer.bytes().size - size), size)
 }
 
 fn Store.join_long(edit self, a: Strand, b: Strand) -> Strand {
   require max_inline_size < a.size() + b.size() <= max_size
+  spec a_text = (old self).text_of(a)
+  spec b_text = (old self).text_of(b)
+  claim @extends(old self) and result.size() == a.size() + b.size()
+  claim if (old self).holds(a) and (old self).holds(b) { @reads(result, a_text + b_text) }
 
   if a.is_empty() { return b }
   if b.is_empty() { return a }
 
   if a.is_inline() or @start_of(a) + a.size() != @buffer.bytes().size { @append(a) }
+  prove a.size() <= @buffer.bytes().size
+    and @buffer.bytes()[@buffer.bytes().size - a.size()..] == a_text
+  proof keeps_text(old self, self, b)
   @append(b)
   size = a.size() + b.size()
-  strand.long(strand.joined_prefix(a, b), @base + @buffer.bytes().size - size, size)
+  proof if (old self).holds(a) and (old self).holds(b) {
+    prove @buffer.bytes()[@buffer.bytes().size - size..] == a_text + b_text
+    strand.joined_prefix_is_right(a, b, a_text, b_text)
+  }
+
+  @last_text(strand.joined_prefix(a, b), size)
 }
 
 // Changes A to Z into a to z, and leaves all other bytes. A long strand is copied only if it
@@ -399,7 +438,7 @@ fn Store.join_long(edit self, a: Strand, b: Strand) -> Strand {
 pub inline fn Store.lower_ascii(edit self, s: Strand) -> Strand {
   claim if s.is_inline() { is_untouched() }
   claim result.size() == s.size()
-  tested claim if (old self).holds(s) { @bytes(result) == (old self).bytes(s).lower_ascii() }
+  claim if (old self).holds(s) { @reads(result, (old self).text_of(s).lower_ascii()) }
 
   if s.is_inline() { strand.to_case(s, :lower) } else { @long_to_case(s, :lower) }
 }
@@ -409,7 +448,7 @@ pub inline fn Store.lower_ascii(edit self, s: Strand) -> Strand {
 pub inline fn Store.upper_ascii(edit self, s: Strand) -> Strand {
   claim if s.is_inline() { is_untouched() }
   claim result.size() == s.size()
-  tested claim if (old self).holds(s) { @bytes(result) == (old self).bytes(s).upper_ascii() }
+  claim if (old self).holds(s) { @reads(result, (old self).text_of(s).upper_ascii()) }
 
   if s.is_inline() { strand.to_case(s, :upper) } else { @long_to_case(s, :upper) }
 }
@@ -417,6 +456,9 @@ pub inline fn Store.upper_ascii(edit self, s: Strand) -> Strand {
 // Other strands may share the text, so it's never changed where it is.
 inline fn Store.long_to_case(edit self, s: Strand, case: lanes.Case) -> Strand {
   require not s.is_inline()
+  spec text = (old self).text_of(s)
+  claim @extends(old self) and result.size() == s.size()
+  claim if (old self).holds(s) { @reads(result, lanes.in_case(text, case)) }
 
   if lanes.is_in_case(@stored(s), case) { return s }
   start = @buffer.bytes().size
@@ -429,7 +471,9 @@ inline fn Store.long_to_case(edit self, s: Strand, case: lanes.Case) -> Strand {
   }
 
   @buffer.bytes().truncate(start + s.size())
-  strand.long(u32(lanes.to_case(s.head, case) >> 32), @base + start, s.size())
+  prove @buffer.bytes()[start..] == lanes.in_case(text, case)
+  proof if (old self).holds(s) { strand.prefix_in_case_is_right(s, text, case) }
+  @last_text(strand.prefix_in_case(s, case), s.size())
 }
 
 // Drops all the text that these strands don't use, and updates them in place. Strands that shared
@@ -493,6 +537,9 @@ pub inline fn Keeper.keep(edit self, edit s: Strand) {
 
 // Copies a strand's text to the end of the buffer.
 inline fn Store.append(edit self, s: Strand) {
+  claim @base == old @base and @buffer.bytes() == (old self).buffer.bytes() + (old self).text_of(s)
+  claim @buffer.bytes().size == (old self).buffer.bytes().size + s.size()
+
   end = @buffer.bytes().size
   if s.is_inline() {
     @buffer.bytes().extend([u8(0); 16])
@@ -510,6 +557,13 @@ inline fn Store.append(edit self, s: Strand) {
 
 // Copies a whole block to the end of the buffer. The caller cuts off what it doesn't need.
 inline fn Store.append_block(edit self, start: Size) {
+  proved require start <= @buffer.bytes().size
+  spec before = (old self).buffer.bytes()
+  claim @extends(old self) and @buffer.bytes().size == before.size + block_size
+  claim every i in 0..min(block_size, before.size - start) {
+    @buffer.bytes()[before.size + i] == before[start + i]
+  }
+
   end = @buffer.bytes().size
   @buffer.bytes().extend([u8(0); block_size])
   @buffer.bytes().copy32(start, end)

@@ -101,3 +101,30 @@ proof fn trim_ignores_margins(text: [u8], from: Int, to: Int) {
     trims_to(text[from..to], 0, to - from)
   }
 }
+
+internal proof fn joined_prefix_is_right(a: Strand, b: Strand, a_text: [u8], b_text: [u8]) {
+  require a.stands_for(a_text), b.stands_for(b_text), a.size() + b.size() >= 4
+  claim joined_prefix(a, b) == (a_text + b_text).load_be32(0)
+
+  starts_with_text(a, a_text)
+  starts_with_text(b, b_text)
+  prefix_has_bytes(a)
+  prefix_has_bytes(b)
+  cases min(a.size(), 4)
+}
+
+internal proof fn prefix_in_case_is_right(s: Strand, text: [u8], case: lanes.Case) {
+  require s.stands_for(text), not s.is_inline()
+  claim prefix_in_case(s, case) == lanes.in_case(text, case).load_be32(0)
+
+  starts_with_text(s, text)
+  top_half_has_bytes(lanes.to_case(s.head, case))
+}
+
+proof fn top_half_has_bytes(word: u64) {
+  claim word >> 32
+    == 0x100_0000 * Int(lanes.lane(word, 0))
+      + 0x1_0000 * Int(lanes.lane(word, 1))
+      + 0x100 * Int(lanes.lane(word, 2))
+      + Int(lanes.lane(word, 3)) by bits
+}
