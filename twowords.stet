@@ -45,6 +45,8 @@ pub type Store {
 } where base >= 0
   // Only a compaction changes text that's already there.
   claim every pub method except [compact, compact_with] { @extends(old self) }
+  // A strand that's stale stays so.
+  claim every pub method { @base >= old @base }
 
 pub fn Store.new() -> Store { Store { buffer: Buffer.new(), base: 0 } }
 
@@ -55,6 +57,7 @@ pub fn Store.size(self) -> Size { @buffer.bytes().size }
 // a compaction. For one from another store it's usually false, but can be true by chance.
 pub fn Store.holds(self, s: Strand) -> Bool {
   claim result == s.stands_for(@text_of(s))
+  claim if @is_stale(s) { not result }
   claim if s.is_inline() { is_untouched() }
 
   if s.is_inline() { return true }
@@ -71,6 +74,9 @@ pub spec fn Store.text_of(self, s: Strand) -> [u8] {
 
 // Whether a strand can be read, and has this text.
 pub spec fn Store.reads(self, s: Strand, text: [u8]) -> Bool { @holds(s) and @text_of(s) == text }
+
+// Whether a strand is from before a compaction, and wasn't updated by it.
+pub spec fn Store.is_stale(self, s: Strand) -> Bool { not s.is_inline() and s.address() < @base }
 
 // Whether this is an earlier store with text added at its end. `keeps_text` says what follows.
 pub spec fn Store.extends(self, earlier: Store) -> Bool {
@@ -101,6 +107,7 @@ pub fn Store.add(edit self, bytes: [u8]) -> Strand fails TooLong {
 // Lends a strand's bytes to a closure, without allocating, and returns what the closure does.
 pub inline fn Store.with_bytes<R: Owned, E>(self, s: Strand, use: fn([u8]) -> R fails E) -> R
     fails E {
+  claim not @is_stale(s)
   claim if succeeds { identical(result, use(@text_of(s))) }
   claim if s.is_inline() { is_untouched() } except [use]
 
@@ -111,6 +118,7 @@ pub inline fn Store.with_bytes<R: Owned, E>(self, s: Strand, use: fn([u8]) -> R 
 
 // Returns a copy of a strand's bytes.
 pub inline fn Store.bytes(self, s: Strand) -> List<u8> {
+  claim not @is_stale(s)
   claim result == @text_of(s)
   claim if s.is_inline() { is_untouched() }
 
@@ -493,28 +501,76 @@ pub fn Store.compact(edit self, edit strands: [Strand]) {
 // Compacts the store for strands that are anywhere in your data. `walk` has to call `keep` on each
 // one that should survive. It's called twice, first to find them and then to update them.
 pub fn Store.compact_with(edit self, walk: fn(edit Keeper)) {
+  // What happens to the strands that are kept is claimed by `keep`.
+  claim every s: Strand {
+    if (old self).holds(s) and not s.is_inline() { @is_stale(s) }
+  }
+
+  claim @size() <= (old self).size()
+
   old_size = @buffer.bytes().size
-  var finder = Keeper { base: @base, old_size, pass: :finding(Marks.new(old_size)) }
+  before: ProofOnly<Store> = proof_only(self)
+  var finder = Keeper {
+    base: @base,
+    old_size,
+    pass: :finding(Marks.new(old_size)),
+    before,
+    after: before,
+  }
+
   walk(edit finder)
   :finding(marks) = take finder.pass else panic("a keeper stays in its pass")
+  if finder.old_size != old_size { panic("a keeper stays with its store") }
 
   moves = marks.into_moves()
   moves.apply(edit @buffer.bytes())
   @buffer.bytes().shrink_to_fit()
 
-  var mover = Keeper { base: @base, old_size, pass: :moving(moves) }
+  old_base = @base
   @base += old_size
+  var mover = Keeper {
+    base: old_base,
+    old_size,
+    pass: :moving(moves),
+    before,
+    after: proof_only(self),
+  }
+
   walk(edit mover)
 }
 
 // What `compact_with` lends to its closure. Its base and size are the store's before the
-// compaction.
-pub unique type Keeper { base: Int, old_size: Size, pass: Pass } where base >= 0
+// compaction. For the claims, it also has the store as it was and, in the second walk, as it is.
+pub unique type Keeper {
+  base: Int,
+  old_size: Size,
+  pass: Pass,
+  before: ProofOnly<Store>,
+  after: ProofOnly<Store>,
+} where base >= 0
+  claim @before.base == @base and @before.size() == @old_size
+  claim match @pass {
+    :finding(marks) => marks.fits(@old_size)
+    :moving(moves) => @after.base == @base + @old_size
+      and moves.turns(@before.buffer.bytes(), @after.buffer.bytes())
+  }
 
 type Pass = finding(Marks) | moving(Moves)
 
 // Has a strand survive the compaction.
 pub inline fn Keeper.keep(edit self, edit s: Strand) {
+  // The first walk only marks the text. In the second, a strand gets the same text in the new
+  // store.
+  claim match old @pass {
+    :finding(_) => s == old s and @pass is :finding(_)
+    :moving(_) => identical(self, old self)
+      and (if @before.holds(old s) { @after.reads(s, @before.text_of(old s)) })
+      and (if @after.holds(old s) { s == old s })
+  }
+
+  claim identical(@before, old @before)
+  claim not @before.is_stale(old s)
+
   if s.is_inline() { return }
   new_base = @base + @old_size
   match edit @pass {
@@ -530,6 +586,13 @@ pub inline fn Keeper.keep(edit self, edit s: Strand) {
         panic("the second walk kept a strand that the first one didn't")
       }
 
+      proof survivors.range_moves(
+        moves,
+        @before.buffer.bytes(),
+        @after.buffer.bytes(),
+        start,
+        s.size(),
+      )
       s = strand.long(s.prefix(), new_base + new_start, s.size())
     }
   }

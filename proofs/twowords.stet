@@ -44,3 +44,31 @@ proof fn longer_text_order(long: [u8], short: [u8]) {
     less_before(long[..12], short, short.size)
   }
 }
+
+// A whole compaction by a walk, for a walk over a list. `compact_with` can't make this claim
+// itself, since it doesn't know where its closure's strands are.
+fn compact_by_walk(edit store: Store, edit strands: [Strand]) {
+  claim every i, s in old strands {
+    if (old store).holds(s) { store.reads(strands[i], (old store).text_of(s)) }
+  }
+
+  store.compact_with((edit keeper) => {
+    spec start = keeper
+    spec unvisited = strands
+    for at in 0..strands.size {
+      invariant identical(keeper.before, start.before)
+      invariant every i in at..strands.size { strands[i] == unvisited[i] }
+      invariant if start.pass is :finding(_) {
+        keeper.pass is :finding(_) and strands == unvisited
+      } else {
+        identical(keeper, start) and every i in 0..at {
+          if start.before.holds(unvisited[i]) {
+            start.after.reads(strands[i], start.before.text_of(unvisited[i]))
+          }
+        }
+      }
+
+      keeper.keep(edit strands[at])
+    }
+  })
+}
