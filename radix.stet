@@ -1,12 +1,24 @@
 // Sorts pairs of words as 128-bit numbers, by the bits that differ. No store is in reach here.
 
+part proofs/radix
+
 import parallel
 import u128 { U128 }
-import ./bit_keys { BitKey }
+import ./bit_keys { BitKey, differ_within }
 import ./buckets
+import ./proofs/counting
+import ./proofs/shuffles
 import ./strand { Strand }
 
 internal trait Words { words(self) -> U128 }
+
+internal spec fn value<T: Words + Plain>(item: T) -> Int { item.words().value() }
+
+internal spec fn is_sorted<T: Words + Plain>(items: [T]) -> Bool {
+  every j in 0..items.size {
+    every i in 0..j { value(items[i]) <= value(items[j]) }
+  }
+}
 
 Strand is Words {
   inline fn words(self) -> U128 { U128 { high: @head, low: @tail } }
@@ -22,12 +34,10 @@ const max_digit_bits = 12
 const sample_size = 2048
 
 internal fn sort<T: Words + Plain>(edit items: [T]) {
-  if items.size <= max_insertion_size {
-    for i in 1..items.size { _ = insert(edit items, i) }
-    return
-  }
+  claim if items.size <= max_cached_size { is_permutation(items, old items) and is_sorted(items) }
 
-  if (every i in 1..items.size { not less(items[i], items[i - 1]) }) { return }
+  if items.size <= max_insertion_size { return insertion_sort(edit items) }
+  if is_in_order(items) { return }
 
   // allow(may-not-terminate): the items at each level differ in fewer bits, and there are only 128
   if items.size <= max_cached_size {
@@ -37,20 +47,65 @@ internal fn sort<T: Words + Plain>(edit items: [T]) {
   }
 }
 
-inline fn less<T: Words + Plain>(a: T, b: T) -> Bool { a.words().less(b.words()) }
+inline fn is_in_order<T: Words + Plain>(items: [T]) -> Bool {
+  claim if result { is_sorted(items) }
 
-// Moves an item back to its place among those before it. Returns false if it gave up on the way.
-inline fn insert<T: Words + Plain>(edit items: [T], from: Int) -> Bool {
+  for j in 1..items.size {
+    invariant is_sorted(items[..min(j, items.size)])
+
+    if less(items[j], items[j - 1]) { return false }
+  }
+
+  true
+}
+
+inline fn insertion_sort<T: Words + Plain>(edit items: [T]) {
+  require items.size <= max_insertion_size
+  claim is_permutation(items, old items) and is_sorted(items)
+
+  for i in 1..items.size {
+    invariant is_permutation(items, old items) and is_sorted(items[..min(i, items.size)])
+
+    _ = insert(edit items, i)
+  }
+}
+
+inline fn less<T: Words + Plain>(a: T, b: T) -> Bool {
+  claim result == (value(a) < value(b))
+
+  a.words().less(b.words())
+}
+
+// Moves an item back to its place among those before it. Returns where it went, since it gives
+// up after a while.
+inline fn insert<T: Words + Plain>(edit items: [T], from: Size) -> Size {
+  require from < items.size
+  spec moved = (old items)[from]
+  claim result <= from <= result + max_insertion_size
+  claim is_permutation(items, old items)
+  claim is_inserted(items, old items, from, result)
+  claim every i in result..from { value(moved) < value((old items)[i]) }
+  claim if from - result < max_insertion_size and is_sorted((old items)[..from]) {
+    is_sorted(items[..from + 1])
+  }
+
   item = items[from]
   furthest = max(from - max_insertion_size, 0)
   var at = from
   while at > furthest and less(item, items[at - 1]) {
+    invariant furthest <= at <= from
+      and is_inserted(items.with_item_at(at, item), old items, from, at)
+    invariant is_permutation(items.with_item_at(at, item), old items)
+    invariant every i in at..from { value(item) < value((old items)[i]) }
+
+    spec earlier = items.with_item_at(at, item)
     items[at] = items[at - 1]
     at -= 1
+    prove identical(items.with_item_at(at, item), earlier.swapped(at, at + 1))
   }
 
   items[at] = item
-  from - at < max_insertion_size
+  at
 }
 
 // Splits the items into buckets by their first differing bits, and sorts each bucket by itself.
@@ -105,63 +160,179 @@ simd fn number_buckets<T: Words + Plain>(
 // Orders the items by a key with about twice the bits that it takes to number them. Few then tie on
 // it, so there's little left to do, and few branches to mispredict.
 fn sort_in_cache<T: Words + Plain>(edit items: [T]) {
+  require max_insertion_size < items.size <= max_cached_size
+  claim is_permutation(items, old items) and is_sorted(items)
+
   digit_bits = min(max_digit_bits, u64(items.size).bit_width() - 1)
-  key = BitKey<6>.new(differing_bits(items, items[0].words()), 2 * digit_bits)
+  differing = differing_bits(items, items[0].words())
+  key = BitKey<6>.new(differing, 2 * digit_bits)
+  proof key_fits_items(key, items, items[0].words(), differing)
   sort_by_key(edit items, key)
+  proof key_still_fits(key, items, old items)
 
   for i in 1..items.size {
-    if not less(items[i], items[i - 1]) or insert(edit items, i) { continue }
+    invariant is_permutation(items, old items) and is_sorted(items[..i])
+    invariant is_sorted_by(key, items) and fits(key, items)
 
-    // Too many items tie on this key, so they get a level of their own.
-    tie = key.of(items[i].words())
-    start = items[..i].partition_point(item => key.of(item.words()) < tie)
-    end = i + items[i..].partition_point(item => key.of(item.words()) == tie)
-    sort(edit items[start..end])
+    if less(items[i], items[i - 1]) { settle(edit items, i, key) }
   }
+}
+
+// Puts an item in its place among those before it, which it can only pass if they tie on the key.
+inline fn settle<T: Words + Plain>(edit items: [T], i: Size, key: BitKey<6>) {
+  require i < items.size <= max_cached_size
+  proved require is_sorted(items[..i]), is_sorted_by(key, items), fits(key, items)
+  claim is_permutation(items, old items) and is_sorted(items[..i + 1])
+  claim is_sorted_by(key, items) and fits(key, items)
+
+  at = insert(edit items, i)
+  proof passes_only_ties(key, items, old items, i, at)
+  proof key_still_fits(key, items, old items)
+  if i - at < max_insertion_size { return }
+
+  // Too many items tie on this key, so they get a level of their own.
+  (start, end) = tied_range(items, i, key)
+  spec unsorted = items
+  prove start <= at and is_sorted(items[..start])
+  sort(edit items[start..end])
+  proof sorts_ties(key, items, unsorted, start, end)
+  proof key_still_fits(key, items, unsorted)
+}
+
+// Returns the range of the items that have the same key as one of them.
+inline fn tied_range<T: Words + Plain>(items: [T], i: Size, key: BitKey<6>) -> (Size, Size) {
+  require i < items.size
+  proved require is_sorted_by(key, items)
+  claim result.0 <= i < result.1 <= items.size
+  claim every j in 0..items.size {
+    (result.0 <= j < result.1) == (key_of(key, items[j]) == key_of(key, items[i]))
+  }
+
+  tie = key.of(items[i].words())
+  start = items[..i].partition_point(item => key.of(item.words()) < tie)
+  end = i + items[i..].partition_point(item => key.of(item.words()) == tie)
+  (start, end)
 }
 
 // A counting sort by the key's low digit and then by its high one. The first moves only positions.
 simd fn sort_by_key<T: Words + Plain>(edit items: [T], key: BitKey<6>) {
   require items.size <= max_cached_size
+  claim is_permutation(items, old items) and is_sorted_by(key, items)
 
   unsorted = items.list()
   keys = unsorted.map(item => key.of(item.words()))
   low_bits = key.bits / 2
   low_mask = (u32(1) << low_bits) - 1
+  spec low_digits = keys.map(k => Int(k & low_mask))
+  spec high_digits = keys.map(k => Int(k >> low_bits))
 
   var lows = List.filled(1 << low_bits, u16(0))
   var highs = List.filled(1 << (key.bits - low_bits), u16(0))
-  for k in keys {
-    lows[k & low_mask] += 1
-    highs[k >> low_bits] += 1
+  for i, k in keys {
+    invariant has_counts(lows, low_digits[..i]) and has_counts(highs, high_digits[..i])
+
+    count_digit(edit lows, Int(k & low_mask), proof_only(low_digits[..i]))
+    count_digit(edit highs, Int(k >> low_bits), proof_only(high_digits[..i]))
+    prove low_digits[..i + 1] == low_digits[..i] + [Int(k & low_mask)]
+    prove high_digits[..i + 1] == high_digits[..i] + [Int(k >> low_bits)]
   }
 
-  counts_to_starts(edit lows)
-  counts_to_starts(edit highs)
-
+  counts_to_starts(edit lows, proof_only(low_digits))
   var order = List.filled(items.size, u16(0))
   for i, k in keys {
-    edit next = lows[k & low_mask]
-    order[next] = u16(i)
-    next += 1
+    invariant has_next_slots(lows, low_digits, i)
+    invariant every j in 0..i { order[counting.slot(low_digits, j)] == j }
+
+    order[take_slot(edit lows, Int(k & low_mask), proof_only(low_digits), proof_only(i))] = u16(i)
   }
 
-  for i in order {
-    edit next = highs[keys[i] >> low_bits]
-    items[next] = unsorted[i]
-    next += 1
+  spec by_low = counting.sources(low_digits)
+  spec digits = reordered(high_digits, by_low)
+  proof counting.sorts_stably(low_digits)
+  prove every j in 0..order.size { order[j] == by_low[j] }
+  proof same_counts(highs, high_digits, by_low)
+
+  counts_to_starts(edit highs, proof_only(digits))
+  for done, i in order {
+    invariant has_next_slots(highs, digits, done)
+    invariant every j in 0..done {
+      identical(items[counting.slot(digits, j)], unsorted[by_low[j]])
+    }
+
+    items[take_slot(edit highs, Int(keys[i] >> low_bits), proof_only(digits), proof_only(done))] =
+      unsorted[i]
+  }
+
+  proof two_passes_sort(items, unsorted, low_digits, high_digits)
+  prove every j in 0..items.size {
+    every i in 0..j { key_of(key, items[i]) <= key_of(key, items[j]) }
+  } by {
+    from = final_sources(low_digits, high_digits)
+    digits_give_order(keys[from[i]], keys[from[j]], low_bits)
   }
 }
 
-inline fn counts_to_starts(edit counts: [u16]) {
+inline fn count_digit(edit counts: [u16], digit: Int, counted: ProofOnly<List<Int>>) {
+  proved require has_counts(counts, counted)
+  claim has_counts(counts, counted + [digit])
+
+  counts[digit] += 1
+}
+
+inline fn take_slot(
+  edit slots: [u16],
+  digit: Int,
+  digits: ProofOnly<List<Int>>,
+  i: ProofOnly<Int>,
+) -> u16 {
+  proved require 0 <= i < digits.size, digits[i] == digit, has_next_slots(slots, digits, i)
+  claim result == counting.slot(digits, i)
+    and result < digits.size
+    and has_next_slots(slots, digits, i + 1)
+  claim every j in 0..i {
+    0 <= counting.slot(digits, j) < digits.size and counting.slot(digits, j) != result
+  }
+
+  proof counting.takes_slot(digits, i)
+  proof counting.slots_are_a_shuffle(digits)
+  edit next = slots[digit]
+  next += 1
+  next - 1
+}
+
+inline fn counts_to_starts(edit counts: [u16], digits: ProofOnly<List<Int>>) {
+  proved require has_counts(counts, digits)
+  claim has_next_slots(counts, digits, 0)
+
   var total: u16 = 0
-  for edit count in counts { total += replace(edit count, total) }
+  for digit in 0..counts.size {
+    invariant total == counting.first_slot(digits, digit)
+    invariant every d in 0..counts.size {
+      counts[d] == if d < digit { counting.first_slot(digits, d) } else { digits.count_of(d) }
+    }
+
+    proof counting.slots_adjoin(digits, digit)
+    total += replace(edit counts[digit], total)
+  }
 }
 
 // Returns the bits in which any item differs from `first`.
 simd fn differing_bits<T: Words + Plain>(items: [T], first: U128) -> U128 {
+  claim every item in items { differ_within(item.words(), first, result) }
+
   var high: u64 = 0, low: u64 = 0
-  for item in items {
+  for done, item in items {
+    invariant every i in 0..done { differ_within(items[i].words(), first, U128 { high, low }) }
+
+    prove every i in 0..done + 1 {
+      differ_within(items[i].words(), first, U128 {
+        high: high | (item.words().high ^ first.high),
+        low: low | (item.words().low ^ first.low),
+      })
+    } by {
+      within_more(items[i].words(), first, U128 { high, low }, item.words().bit_xor(first))
+    }
+
     high |= item.words().high ^ first.high
     low |= item.words().low ^ first.low
   }
