@@ -1,18 +1,28 @@
 import random
+import u128 { U128 }
 
 // An item's low byte is its bucket, and the rest of it tells it from the others.
-fn expect_split(items: [Int], blocks_in_stripe: Int) {
-  var split_up = items.list()
-  split(
-    edit split_up,
-    (batch, edit numbers) => {
-      for i, item in batch { numbers[i] = u8.wrap(item) }
-    },
-    (edit bucket) => bucket.sort(),
+data Item { number: Int }
+
+Item is Words {
+  fn words(self) -> U128 { U128 { high: u64(@number), low: 0 } }
+}
+
+fn expect_split(numbers: [Int], blocks_in_stripe: u16) {
+  key = BitKey<4>.new(U128 { high: 0xff, low: 0 }, 8)
+  var items = numbers.map(number => Item { number })
+  moved = split(
+    edit items,
+    Splitter { key, bucket_of: List.filled_by(count, k => u8(k)) },
     blocks_in_stripe,
   )
+  for bucket in 0..count {
+    edit part = items[moved.bounds[bucket]..moved.bounds[bucket + 1]]
+    moved.top_up(bucket, edit part)
+    part.sort_by(item => item.number)
+  }
 
-  expect split_up == items.sorted_by(item => (item % count, item))
+  expect items.map(item => item.number) == numbers.sorted_by(number => (number % count, number))
 }
 
 // With few buckets most items are in blocks, and with many they stay in the trays.

@@ -5,7 +5,7 @@ part proofs/radix
 import parallel
 import u128 { U128 }
 import ./bit_keys { BitKey, differ_within }
-import ./buckets
+import ./buckets { Splitter }
 import ./proofs/counting
 import ./proofs/shuffles
 import ./strand { Strand }
@@ -34,7 +34,7 @@ const max_digit_bits = 12
 const sample_size = 2048
 
 internal fn sort<T: Words + Plain>(edit items: [T]) {
-  claim if items.size <= max_cached_size { is_permutation(items, old items) and is_sorted(items) }
+  claim is_permutation(items, old items) and is_sorted(items)
 
   if items.size <= max_insertion_size { return insertion_sort(edit items) }
   if is_in_order(items) { return }
@@ -110,51 +110,91 @@ inline fn insert<T: Words + Plain>(edit items: [T], from: Size) -> Size {
 
 // Splits the items into buckets by their first differing bits, and sorts each bucket by itself.
 fn sort_in_buckets<T: Words + Plain>(edit items: [T]) {
-  chunks = items.chunks(max_cached_size).list()
+  require items.size > 0
+  claim is_permutation(items, old items) and is_sorted(items)
+
+  differing = differing_bits_in_parts(items)
+  key = BitKey<4>.new(differing, max_digit_bits)
+  proof key_fits_items(key, items, items[0].words(), differing)
+  splitter = Splitter { key, bucket_of: group_keys(items, key) }
+  proof buckets_keep_order(splitter, items)
+
+  split = buckets.split(edit items, splitter)
+  spec unfinished = items
+  proof buckets.all_are_below(old items, splitter)
+
+  // allow(may-not-terminate): a bucket's items differ in fewer bits, and there are only 128
+  parallel.parts(edit items, split.bounds, (bucket, edit part) => {
+    invariant 0 <= split.bounds[bucket] <= items.size and is_sorted(items[..split.bounds[bucket]])
+    invariant is_permutation(items[..split.bounds[bucket]], splitter.pick_below(old items, bucket))
+    invariant identical(items[split.bounds[bucket]..], unfinished[split.bounds[bucket]..])
+
+    spec done = items[..split.bounds[bucket]]
+    prove identical(part, unfinished[split.bounds[bucket]..split.bounds[bucket + 1]])
+    prove split.is_ready(bucket, unfinished, splitter.pick(old items, bucket))
+    split.top_up(bucket, edit part)
+    sort(edit part)
+    proof adds_bucket(splitter, old items, done, part, bucket)
+  })
+}
+
+fn differing_bits_in_parts<T: Words + Plain>(items: [T]) -> U128 {
+  require items.size > 0
+  claim every item in items { differ_within(item.words(), items[0].words(), result) }
+
+  first = items[0].words()
+  parts = parallel.filled_by(
+    items.size.ceil_div(max_cached_size),
+    i => differing_bits(items.chunk_up_to(i, max_cached_size), first),
+  )
   var differing = u128.zero
-  for bits in parallel.map(chunks, chunk => differing_bits(chunk, items[0].words())) {
+  for done, bits in parts {
+    invariant every i in 0..min(done * max_cached_size, items.size) {
+      differ_within(items[i].words(), first, differing)
+    }
+
+    prove every i in 0..min((done + 1) * max_cached_size, items.size) {
+      differ_within(items[i].words(), first, differing.bit_or(bits))
+    } by {
+      within_more(items[i].words(), first, differing, bits)
+      if i >= done * max_cached_size {
+        prove identical(
+          items[i],
+          items.chunk_up_to(done, max_cached_size)[i - done * max_cached_size],
+        )
+      }
+    }
+
     differing = differing.bit_or(bits)
   }
 
-  key = BitKey<4>.new(differing, max_digit_bits)
-  bucket_of = group_keys(items, key)
-
-  // allow(may-not-terminate): a bucket's items differ in fewer bits, and there are only 128
-  buckets.split(
-    edit items,
-    (batch, edit numbers) => number_buckets(batch, key, bucket_of, edit numbers),
-    (edit bucket) => sort(edit bucket),
-  )
+  differing
 }
 
 // Gives each key a bucket, in order, so that the buckets get about equal shares of a sample.
 fn group_keys<T: Words + Plain>(items: [T], key: BitKey<4>) -> List<u8> {
-  var counts = List.filled(1 << key.bits, 0), seen = 0
+  claim result.size == 1 << key.bits and is_rising(result)
+
+  var counts = List<Size>.filled(1 << key.bits, 0), seen: Size = 0, bucket_of = List<u8>()
   for i in 0..sample_size {
     counts[key.of(items[i * items.size / sample_size].words())] += 1
   }
 
-  List.filled_by(counts.size, k => {
+  for k, share in counts {
+    invariant bucket_of.size == k and is_rising(bucket_of)
+    invariant every bucket in bucket_of {
+      bucket <= seen * (buckets.count - 2) / sample_size + Int(k > counts.size / 2)
+    }
+
     // Going by the middle of its share keeps a very common key apart from its neighbors. And
     // however badly the sample misleads, no bucket has both values of the first bit.
-    bucket = (seen + counts[k] / 2) * (buckets.count - 2) / sample_size + Int(k >= counts.size / 2)
-    seen += counts[k]
-    u8(bucket)
-  })
-}
+    bucket_of.push(
+      u8((seen + share / 2) * (buckets.count - 2) / sample_size + Int(k >= counts.size / 2))
+    )
+    seen += share
+  }
 
-// The keys have a loop to themselves, so that it's vectorized.
-simd fn number_buckets<T: Words + Plain>(
-  items: [T],
-  key: BitKey<4>,
-  bucket_of: [u8],
-  edit numbers: [u8],
-) {
-  require numbers.size == items.size <= buckets.batch_size
-
-  var keys = [u32(0); buckets.batch_size]
-  for i, item in items { keys[i] = key.of(item.words()) }
-  for i, edit number in numbers { number = bucket_of[keys[i]] }
+  bucket_of
 }
 
 // Orders the items by a key with about twice the bits that it takes to number them. Few then tie on

@@ -226,3 +226,59 @@ proof fn digits_give_order(a: u32, b: u32, low_bits: Int) {
     a <= b
   }
 }
+
+spec fn is_rising(numbers: [u8]) -> Bool {
+  every j in 0..numbers.size {
+    every i in 0..j { numbers[i] <= numbers[j] }
+  }
+}
+
+// Whether an item in an earlier bucket is always the lesser.
+spec fn splits_in_order<T: Words + Plain>(splitter: Splitter, items: [T]) -> Bool {
+  opaque
+
+  every a in items {
+    every b in items {
+      if splitter.bucket(a) < splitter.bucket(b) { value(a) < value(b) }
+    }
+  }
+}
+
+proof fn buckets_keep_order<T: Words + Plain>(splitter: Splitter, items: [T]) {
+  require fits(splitter.key, items),
+    is_rising(splitter.bucket_of),
+    splitter.bucket_of.size == 1 << splitter.key.bits
+  claim splits_in_order(splitter, items)
+
+  unfold fits(splitter.key, items)
+  unfold splits_in_order(splitter, items)
+  prove every a in items { key_of(splitter.key, a) < splitter.bucket_of.size }
+}
+
+// A sorted bucket can follow the sorted buckets before it.
+proof fn adds_bucket<T: Words + Plain>(
+  splitter: Splitter,
+  all: [T],
+  done: [T],
+  part: [T],
+  bucket: Int,
+) {
+  require splits_in_order(splitter, all), is_sorted(done), is_sorted(part)
+  require is_permutation(done, splitter.pick_below(all, bucket)),
+    is_permutation(part, splitter.pick(all, bucket))
+  claim is_sorted(done + part) and is_permutation(done + part, splitter.pick_below(all, bucket + 1))
+
+  buckets.picks_next_bucket(splitter, all, bucket)
+  unfold splits_in_order(splitter, all)
+  prove every a in done {
+    splitter.bucket(a) < bucket and any x in all { identical(a, x) }
+  }
+
+  prove every b in part {
+    splitter.bucket(b) == bucket and any x in all { identical(b, x) }
+  }
+
+  prove every a in done {
+    every b in part { value(a) < value(b) }
+  }
+}
