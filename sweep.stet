@@ -13,64 +13,187 @@ Place is Words {
 }
 
 fn Store.sweep(edit self, edit strands: [Strand]) {
+  claim @base == old @base + (old self).size() and @size() <= (old self).size()
+  claim every i, s in old strands {
+    if s.is_inline() {
+      strands[i] == s
+    } else {
+      (old self).has_moved(s, strands[i], @buffer.bytes())
+    }
+  }
+
+  claim every at in 0..@size() {
+    any s in strands { has_address(s, @base + at) }
+  }
+
   var places = @places_of(strands)
+  spec unsorted = places
   radix.sort(edit places)
+  proof sorted_places(self, strands, places, unsorted)
 
   // Text that overlaps or touches makes one run, which slides down once its end is known.
-  var kept: Size = 0, run_start: Size = 0, run_end: Size = 0
+  var run = Run { kept: 0, start: 0, end: 0 }
+  spec var packed: List<u8> = []
   new_base = @base + @buffer.bytes().size
   for i, place in places {
+    invariant @base == old @base
+      and run.has_packed(packed, @buffer.bytes(), (old self).buffer.bytes())
+    invariant every j in i..places.size {
+      run.start <= places[j].start
+        and strands[places[j].position] == (old strands)[places[j].position]
+    }
+
+    invariant every j in 0..i {
+      (old self).has_moved((old strands)[places[j].position], strands[places[j].position], packed)
+    }
+
+    invariant every p in 0..strands.size {
+      not (old strands)[p].is_inline() or strands[p] == (old strands)[p]
+    }
+
+    invariant every at in 0..packed.size {
+      any j in 0..i { has_address(strands[places[j].position], new_base + at) }
+    }
+
     ahead = places[min(i + lookahead, places.size - 1)]
     strands.prefetch(ahead.position)
     @buffer.bytes().prefetch(ahead.start)
 
-    if place.start > run_end {
-      @buffer.bytes().copy_items(run_start, kept, run_end - run_start)
-      kept += run_end - run_start
-      run_start = place.start
+    spec (earlier, unmoved) = (packed, strands)
+    s = strands[place.position]
+    start = run.add(
+      edit @buffer.bytes(),
+      place.start,
+      s.size(),
+      proof_only(packed),
+      proof_only((old self).buffer.bytes()),
+    )
+    spec packed = run.packed(@buffer.bytes(), (old self).buffer.bytes())
+    strands[place.position] = strand.long(s.prefix(), new_base + start, s.size())
+
+    prove every j in 0..i { strands[places[j].position] == unmoved[places[j].position] }
+    prove (old self).has_moved(s, strands[place.position], packed) by {
+      unfold (old self).has_moved(s, strands[place.position], packed)
     }
 
-    edit s = strands[place.position]
-    run_end = max(run_end, place.start + s.size())
-    s = strand.long(s.prefix(), new_base + kept + (place.start - run_start), s.size())
+    prove every j in 0..i {
+      (old self).has_moved((old strands)[places[j].position], strands[places[j].position], packed)
+    } by {
+      stays_moved(
+        old self,
+        (old strands)[places[j].position],
+        strands[places[j].position],
+        earlier,
+        packed,
+      )
+    }
+
+    prove every at in earlier.size..packed.size {
+      has_address(strands[places[i].position], new_base + at)
+    }
   }
 
-  @buffer.bytes().copy_items(run_start, kept, run_end - run_start)
-  @buffer.bytes().truncate(kept + run_end - run_start)
+  run.slide(edit @buffer.bytes(), proof_only(packed), proof_only((old self).buffer.bytes()))
+  @buffer.bytes().truncate(run.kept)
   @buffer.bytes().shrink_to_fit()
   @base = new_base
+  prove @buffer.bytes() == packed
+}
+
+// The bytes `start..end` survive, and are still to follow the `kept` that have slid down.
+type Run { kept: Size, start: Size, end: Size } where kept <= start <= end
+
+// Has some bytes survive, which can't start before the run does. Returns where they'll be.
+inline fn Run.add(
+  edit self,
+  edit buffer: [u8],
+  start: Size,
+  size: Size,
+  packed: ProofOnly<List<u8>>,
+  text: ProofOnly<List<u8>>,
+) -> Size {
+  require @start <= start, start + size <= buffer.size
+  proved require @has_packed(packed, buffer, text)
+  claim @start <= start and @has_packed(@packed(buffer, text), buffer, text)
+  claim packed.is_prefix_of(@packed(buffer, text))
+  claim result <= packed.size and @packed(buffer, text).size == max(packed.size, result + size)
+  claim @packed(buffer, text)[result..result + size] == text[start..start + size]
+
+  if start > @end {
+    @slide(edit buffer, packed, text)
+    (@start, @end) = (start, start)
+  }
+
+  @end = max(@end, start + size)
+  @kept + (start - @start)
+}
+
+inline fn Run.slide(
+  edit self,
+  edit buffer: [u8],
+  packed: ProofOnly<List<u8>>,
+  text: ProofOnly<List<u8>>,
+) {
+  proved require @has_packed(packed, buffer, text)
+  claim @has_packed(packed, buffer, text) and @start == old @end and @end == old @end
+
+  buffer.copy_items(@start, @kept, @end - @start)
+  (@kept, @start) = (@kept + (@end - @start), @end)
 }
 
 // The long strands are counted first, so that the cores fill one list of just the right size.
 fn Store.places_of(self, strands: [Strand]) -> List<Place> {
+  claim result == @places_in(strands, 0, strands.size)
+  claim @can_locate(strands, 0, strands.size)
+
   blank = Place { start: 0, position: 0 }
   if strands.size <= part_size {
     var places = List.filled(count_long(strands), blank)
-    @find_places(strands, 0, edit places)
+    @find_places(strands, 0, strands.size, edit places)
     return places
   }
 
   var total = 0, bounds: List<Int> = [0]
-  for count in count_long_in_parts(strands) {
+  for i, count in count_long_in_parts(strands) {
+    invariant bounds.size == i + 1 and total == bounds[i]
+    invariant every k in 0..i + 1 {
+      bounds[k] == @places_in(strands, 0, part_edge(k, strands.size)).size
+    }
+
+    proof places_adjoin(self, strands, part_edge(i, strands.size), part_edge(i + 1, strands.size))
     total += count
     bounds.push(total)
   }
 
   var places = List.filled(total, blank)
-  parallel.parts(
-    edit places,
-    bounds,
-    (i, edit part) => @find_places(strands, i * part_size, edit part),
-  )
+  parallel.parts(edit places, bounds, (i, edit part) => {
+    invariant places[..bounds[i]] == @places_in(strands, 0, part_edge(i, strands.size))
+    invariant @can_locate(strands, 0, part_edge(i, strands.size))
+
+    (from, to) = (part_edge(i, strands.size), part_edge(i + 1, strands.size))
+    proof places_adjoin(self, strands, from, to)
+    @find_places(strands, from, to, edit part)
+  })
+
   places
 }
 
-// Fills `places` with those of the next long strands, starting at a position.
-fn Store.find_places(self, strands: [Strand], from: Size, edit places: [Place]) {
-  var position = from
-  for edit place in places {
-    while strands[position].is_inline() { position += 1 }
-    place = Place { start: @start_of(strands[position]), position }
-    position += 1
+// Fills `places` with those of the long strands in `from..to`.
+fn Store.find_places(self, strands: [Strand], from: Size, to: Size, edit places: [Place]) {
+  require from <= to <= strands.size
+  claim if places.size == @places_in(strands, from, to).size {
+    places == @places_in(strands, from, to)
+  }
+
+  claim @can_locate(strands, from, to)
+
+  var found = 0
+  for position in from..to {
+    invariant 0 <= found <= places.size and places[..found] == @places_in(strands, from, position)
+    invariant @can_locate(strands, from, position)
+
+    if strands[position].is_inline() { continue }
+    places[found] = Place { start: @start_of(strands[position]), position }
+    found += 1
   }
 }

@@ -12,28 +12,49 @@ const max_compared_size = 24
 const lookahead = 32
 
 fn has_long(strands: [Strand]) -> Bool {
-  claim if strands.all(s => s.is_inline()) { not result }
+  claim result == not strands.all(s => s.is_inline())
 
   if strands.size <= part_size { return count_long(strands) > 0 }
-  count_long_in_parts(strands).any(count => count > 0)
+  counts = count_long_in_parts(strands)
+  prove every i in 0..strands.size { strands[i].is_inline() or counts[i / part_size] > 0 } by {
+    from = part_edge(i / part_size, strands.size)
+    prove strands[from..part_edge(i / part_size + 1, strands.size)][i - from] == strands[i]
+  }
+
+  counts.any(count => count > 0)
 }
 
-fn count_long_in_parts(strands: [Strand]) -> List<Int> {
-  claim if strands.all(s => s.is_inline()) { result.all(count => count == 0) }
+// Where a part of a list starts.
+inline fn part_edge(part: Size, size: Size) -> Size {
+  if part > size / part_size { size } else { part * part_size }
+}
+
+fn count_long_in_parts(strands: [Strand]) -> List<Size> {
+  claim result.size == strands.size.ceil_div(part_size)
+  claim every i in 0..result.size {
+    result[i] == long_count(strands[part_edge(i, strands.size)..part_edge(i + 1, strands.size)])
+  }
 
   parallel.filled_by(
     strands.size.ceil_div(part_size),
-    i => count_long(strands.chunk_up_to(i, part_size)),
+    i => count_long(strands[part_edge(i, strands.size)..part_edge(i + 1, strands.size)]),
   )
 }
 
-simd fn count_long(strands: [Strand]) -> Int {
-  claim if strands.all(s => s.is_inline()) { result == 0 }
+simd fn count_long(strands: [Strand]) -> Size {
+  claim result == long_count(strands)
 
   var count = 0
-  for s in strands { count += Int(not s.is_inline()) }
+  for i, s in strands {
+    invariant 0 <= count <= i and count == long_count(strands[..i])
+
+    count += Int(not s.is_inline())
+  }
+
   count
 }
+
+spec fn long_count(strands: [Strand]) -> Int { strands.count(s => not s.is_inline()) }
 
 // Puts strands in byte order, given that they're in the order of their words.
 fn Store.break_ties(self, edit strands: [Strand]) {

@@ -3,7 +3,7 @@
 
 pub module
 
-part sweep, ties, proofs/twowords
+part sweep, ties, proofs/sweep, proofs/twowords
 
 import parallel
 import u128 { U128 }
@@ -488,14 +488,26 @@ inline fn Store.long_to_case(edit self, s: Strand, case: lanes.Case) -> Strand {
 // text still share it. Every other long strand is then stale, even a copy of one of these, and
 // reading its text panics. If your strands aren't in one list, use `compact_with`.
 pub fn Store.compact(edit self, edit strands: [Strand]) {
-  tested claim @size() <= (old self).size()
-  tested claim if (old strands).all(s => (old self).holds(s)) {
-    every i, s in strands {
-      @holds(s) and @bytes(s) == (old self).bytes((old strands)[i])
-    }
+  claim every i, s in old strands {
+    if (old self).holds(s) { @reads(strands[i], (old self).text_of(s)) }
   }
 
+  claim @size() <= (old self).size() and every at in 0..@size() {
+    any s in strands { has_address(s, @base + at) }
+  }
+
+  claim every s: Strand {
+    if (old self).holds(s) and not s.is_inline() { @is_stale(s) }
+  }
+
+  claim every s in old strands { not (old self).is_stale(s) }
+
   @sweep(edit strands)
+}
+
+// Whether the byte at this address is part of a strand's text.
+spec fn has_address(s: Strand, address: Int) -> Bool {
+  not s.is_inline() and s.address() <= address < s.address() + s.size()
 }
 
 // Compacts the store for strands that are anywhere in your data. `walk` has to call `keep` on each
