@@ -3,12 +3,13 @@
 
 pub module
 
-part sweep, ties, proofs/sweep, proofs/twowords
+part sweep, ties, proofs/sweep, proofs/ties, proofs/twowords
 
 import parallel
 import u128 { U128 }
 import ./buffer { Buffer, is_untouched }
 import ./lanes
+import ./proofs/shuffles
 import ./radix { Words }
 import ./strand
 import ./survivors { Marks, Moves }
@@ -243,20 +244,30 @@ inline fn Store.first_twelve(self, s: Strand) -> Strand {
 // Sorts strands into byte order. Equal long strands may change places. The store is only read for a
 // long strand that starts with the same four bytes as another strand.
 pub fn Store.sort(self, edit strands: [Strand]) {
+  claim is_permutation(strands, old strands)
+  claim if @holds_all(old strands) { @is_sorted(strands) }
+
   // Together, these say that inline strands leave the store untouched. One claim can't, since the
   // prover doesn't follow calls into a parallel loop.
   claim never uses buffer.touch except [Store.break_ties]
   claim if (old strands).all(s => s.is_inline()) { Store.break_ties never called }
 
-  tested claim is_permutation(strands, old strands)
-  tested claim if (old strands).all(s => @holds(s)) {
-    every i in 1..strands.size { @bytes(strands[i - 1]) <= @bytes(strands[i]) }
-  }
-
   // This is byte order, apart from runs that share a prefix and have a long strand in them.
   has_ties = has_long(strands)
   radix.sort(edit strands)
+  proof if not has_ties { short_ones_are_sorted(self, strands) }
   if has_ties { @break_ties(edit strands) }
+}
+
+pub spec fn Store.holds_all(self, strands: [Strand]) -> Bool {
+  every s in strands { @holds(s) }
+}
+
+// Whether the strands' texts are in byte order.
+pub spec fn Store.is_sorted(self, strands: [Strand]) -> Bool {
+  every j in 0..strands.size {
+    every i in 0..j { @text_of(strands[i]) <= @text_of(strands[j]) }
+  }
 }
 
 // Sorts records into the byte order of a strand in each. Those that tie stay in their order. It's

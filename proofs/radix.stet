@@ -3,7 +3,7 @@
 part of radix
 
 // Whether the item at `from` has been moved back to `to`.
-spec fn is_inserted<T: Exact>(items: [T], before: [T], from: Int, to: Int) -> Bool {
+internal spec fn is_inserted<T: Exact>(items: [T], before: [T], from: Int, to: Int) -> Bool {
   items.size == before.size and 0 <= to <= from < items.size and every i in 0..items.size {
     identical(items[i], before[if i == to { from } else if to < i <= from { i - 1 } else { i }])
   }
