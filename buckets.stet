@@ -417,7 +417,7 @@ inline fn follow_cycle<T: Plain>(edit items: [T], edit sources: [Int], start: Si
   // The first block is as good as at `place`, and `last` is the place that wants it.
   proof shuffles.has_every_index(sources)
   spec last = sources.find(start) else 0
-  while sources[place] != start {
+  for _moves in 0..sources.size {
     invariant 0 <= place < sources.size
       and sources[last] == start
       and shuffles.is_shuffle(sources.with_item_at(last, place))
@@ -427,8 +427,9 @@ inline fn follow_cycle<T: Plain>(edit items: [T], edit sources: [Int], start: Si
       p == last or identical(block(items, sources[p]), block(old items, (old sources)[p]))
     }
 
-    decreases range_list(0, sources.size).count(p => sources.get(p) != p)
+    invariant _moves + unmoved_count(sources) <= sources.size
 
+    if sources[place] == start { break }
     spec earlier = sources
     prove place != last and sources[place] != place and 0 <= sources[place] < sources.size by {
       prove sources.with_item_at(last, place)[place] == sources[place]
@@ -453,6 +454,11 @@ inline fn follow_cycle<T: Plain>(edit items: [T], edit sources: [Int], start: Si
     prove sources.with_item_at(last, source)
       == earlier.with_item_at(last, place).swapped(place, last)
     place = source
+  }
+
+  proof count_range(range_list(0, sources.size), p => sources.get(p) != p)
+  prove sources[place] == start by {
+    prove place == last or sources.with_item_at(last, place)[place] == sources[place]
   }
 
   prove place == last by {

@@ -33,17 +33,22 @@ const max_cached_size = 1 << 15
 const max_digit_bits = 12
 const sample_size = 2048
 
-internal fn sort<T: Words + Plain>(edit items: [T]) {
+// The items at each level differ in fewer bits than those above, and there are only this many.
+const max_levels = 128
+
+internal fn sort<T: Words + Plain>(edit items: [T], levels_left: Size = max_levels) {
   claim is_permutation(items, old items) and is_sorted(items)
+  decreases (levels_left, 0)
 
   if items.size <= max_insertion_size { return insertion_sort(edit items) }
   if is_in_order(items) { return }
+  if levels_left == 0 { panic("items that differ in no bit are in order") }
 
-  // allow(may-not-terminate): the items at each level differ in fewer bits, and there are only 128
+  // allow(deep-input): there are at most `max_levels`
   if items.size <= max_cached_size {
-    sort_in_cache(edit items)
+    sort_in_cache(edit items, levels_left - 1)
   } else {
-    sort_in_buckets(edit items)
+    sort_in_buckets(edit items, levels_left - 1)
   }
 }
 
@@ -109,9 +114,10 @@ inline fn insert<T: Words + Plain>(edit items: [T], from: Size) -> Size {
 }
 
 // Splits the items into buckets by their first differing bits, and sorts each bucket by itself.
-fn sort_in_buckets<T: Words + Plain>(edit items: [T]) {
+fn sort_in_buckets<T: Words + Plain>(edit items: [T], levels_left: Size = max_levels) {
   require items.size > 0
   claim is_permutation(items, old items) and is_sorted(items)
+  decreases (levels_left, 1)
 
   differing = differing_bits_in_parts(items)
   key = BitKey<4>.new(differing, max_digit_bits)
@@ -123,7 +129,6 @@ fn sort_in_buckets<T: Words + Plain>(edit items: [T]) {
   spec unfinished = items
   proof buckets.all_are_below(old items, splitter)
 
-  // allow(may-not-terminate): a bucket's items differ in fewer bits, and there are only 128
   parallel.parts(edit items, split.bounds, (bucket, edit part) => {
     invariant 0 <= split.bounds[bucket] <= items.size and is_sorted(items[..split.bounds[bucket]])
     invariant is_permutation(items[..split.bounds[bucket]], splitter.pick_below(old items, bucket))
@@ -133,7 +138,10 @@ fn sort_in_buckets<T: Words + Plain>(edit items: [T]) {
     prove identical(part, unfinished[split.bounds[bucket]..split.bounds[bucket + 1]])
     prove split.is_ready(bucket, unfinished, splitter.pick(old items, bucket))
     split.top_up(bucket, edit part)
-    sort(edit part)
+
+    // allow(may-not-terminate): the levels run out here too, but `decreases` isn't followed into a
+    // parallel loop
+    sort(edit part, levels_left)
     proof adds_bucket(splitter, old items, done, part, bucket)
   })
 }
@@ -199,9 +207,10 @@ fn group_keys<T: Words + Plain>(items: [T], key: BitKey<4>) -> List<u8> {
 
 // Orders the items by a key with about twice the bits that it takes to number them. Few then tie on
 // it, so there's little left to do, and few branches to mispredict.
-fn sort_in_cache<T: Words + Plain>(edit items: [T]) {
+fn sort_in_cache<T: Words + Plain>(edit items: [T], levels_left: Size) {
   require max_insertion_size < items.size <= max_cached_size
   claim is_permutation(items, old items) and is_sorted(items)
+  decreases (levels_left, 2)
 
   digit_bits = min(max_digit_bits, u64(items.size).bit_width() - 1)
   differing = differing_bits(items, items[0].words())
@@ -214,16 +223,17 @@ fn sort_in_cache<T: Words + Plain>(edit items: [T]) {
     invariant is_permutation(items, old items) and is_sorted(items[..i])
     invariant is_sorted_by(key, items) and fits(key, items)
 
-    if less(items[i], items[i - 1]) { settle(edit items, i, key) }
+    if less(items[i], items[i - 1]) { settle(edit items, i, key, levels_left) }
   }
 }
 
 // Puts an item in its place among those before it, which it can only pass if they tie on the key.
-inline fn settle<T: Words + Plain>(edit items: [T], i: Size, key: BitKey<6>) {
+inline fn settle<T: Words + Plain>(edit items: [T], i: Size, key: BitKey<6>, levels_left: Size) {
   require i < items.size <= max_cached_size
   proved require is_sorted(items[..i]), is_sorted_by(key, items), fits(key, items)
   claim is_permutation(items, old items) and is_sorted(items[..i + 1])
   claim is_sorted_by(key, items) and fits(key, items)
+  decreases (levels_left, 1)
 
   at = insert(edit items, i)
   proof passes_only_ties(key, items, old items, i, at)
@@ -234,7 +244,7 @@ inline fn settle<T: Words + Plain>(edit items: [T], i: Size, key: BitKey<6>) {
   (start, end) = tied_range(items, i, key)
   spec unsorted = items
   prove start <= at and is_sorted(items[..start])
-  sort(edit items[start..end])
+  sort(edit items[start..end], levels_left)
   proof sorts_ties(key, items, unsorted, start, end)
   proof key_still_fits(key, items, unsorted)
 }

@@ -41,6 +41,24 @@ test "the deepest recursion ends" {
   expect_sorted(texts, (edit strands) => sort_in_buckets(edit strands))
 }
 
+test "numbers that differ in all 128 bits don't run out of levels" {
+  var numbers = List.filled(40, Number { value: u128.zero })
+  for bit in 0..128 {
+    numbers.push(Number { value: U128 { high: 0, low: 1 }.shl(bit) })
+  }
+
+  numbers.reverse()
+  expected = numbers.reversed()
+  if each(false, true) { sort_in_buckets(edit numbers) } else { sort(edit numbers) }
+  expect numbers == expected
+}
+
+data Number { value: U128 }
+
+Number is Words {
+  fn words(self) -> U128 { @value }
+}
+
 test "a list is sorted on either side of the size that fits in the cache" {
   size = each(max_cached_size, max_cached_size + 1)
   var rng = random.new(1)

@@ -413,6 +413,11 @@ spec fn are_apart(sources: [Int], unused: [Int], done: Int) -> Bool {
     }
 }
 
+// The number of places that are still waiting for a block.
+spec fn unmoved_count(sources: [Int]) -> Int {
+  range_list(0, sources.size).count(p => sources.get(p) != p)
+}
+
 // Once the blocks have moved, a bucket's blocks are side by side.
 proof fn blocks_are_together<T: Exact>(
   items: [T],
