@@ -17,6 +17,8 @@ const unset = -1
 
 internal type Bucket = Int where 0 <= it < count
 
+type Label = Int where unset <= it < count
+
 // Says which bucket an item belongs in.
 internal data Splitter { key: BitKey<4>, bucket_of: List<u8> }
 
@@ -51,7 +53,7 @@ simd fn Splitter.number<T: Words + Plain>(self, items: [T], edit numbers: [u8]) 
 }
 
 // What's left once a stripe has been read: the bucket of each block at its start, and the trays.
-type Stripe<T: Plain> { blocks: List<Int>, trays: List<T>, tray_sizes: [TraySize; count] }
+type Stripe<T: Plain> { blocks: List<Label>, trays: List<T>, tray_sizes: [TraySize; count] }
   where trays.size == count * block_size
 
 type TraySize = u8 where it < block_size
@@ -286,11 +288,11 @@ inline fn put_block<T: Plain>(edit items: [T], place: Size, new_block: [T]) {
 }
 
 // Returns the bucket of the block at each place in the list.
-fn label_places<T: Plain>(stripes: [Stripe<T>], edges: [Int]) -> List<Int> {
+fn label_places<T: Plain>(stripes: [Stripe<T>], edges: [Int]) -> List<Label> {
   require edges.size == stripes.size + 1
   claim result == labels_of(stripes, edges, stripes.size)
 
-  var labels = List<Int>()
+  var labels = List<Label>()
   for i, stripe in stripes {
     invariant labels == labels_of(stripes, edges, i)
 
@@ -301,7 +303,7 @@ fn label_places<T: Plain>(stripes: [Stripe<T>], edges: [Int]) -> List<Int> {
   labels
 }
 
-fn count_blocks(labels: [Int]) -> [Size; count] {
+fn count_blocks(labels: [Label]) -> [Size; count] {
   claim every bucket in 0..count { result[bucket] == labels.count_of(bucket) }
 
   var counts: [Size; count] = [0; count]
@@ -337,7 +339,7 @@ fn find_bounds<T: Plain>(block_counts: [Size; count], stripes: [Stripe<T>]) -> L
 
 // Says which block goes to each place. A bucket's blocks start at the place that its first item is
 // in. The places that hold no block go to those that need none, so the result is a permutation.
-fn block_sources(labels: [Int], bounds: [Int]) -> List<Int> {
+fn block_sources(labels: [Label], bounds: [Int]) -> List<Int> {
   require bounds.size == count + 1
   proved require has_room(labels, bounds)
   claim result.size == labels.size and shuffles.is_shuffle(result)
@@ -442,8 +444,7 @@ inline fn follow_cycle<T: Plain>(edit items: [T], edit sources: [Int], start: Si
     }
 
     source = replace(edit sources[place], place)
-    ahead = sources[sources[source]] * block_size
-    for i in 0..block_size by 4 { items.prefetch(ahead + i) }
+    prefetch_block(items, sources[sources[source]])
     copy_block(edit items, source, place)
     proof count_differs_at(
       range_list(0, sources.size),
@@ -482,4 +483,9 @@ inline fn copy_block<T: Plain>(edit items: [T], from: Int, to: Int) {
   }
 
   items.copy_items(from * block_size, to * block_size, block_size)
+}
+
+// A prefetch may be out of range.
+inline fn prefetch_block<T: Plain>(items: [T], place: Int) {
+  for i in 0..block_size by 4 { items.prefetch((place *% block_size) +% i) }
 }

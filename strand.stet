@@ -30,7 +30,7 @@ const tail_masks: [u64; 13] = text_masks(8)
 const tail_factors: [u64; 13] = [0, 0, 0, 0, 0, 0, 0, 0, 0, 1 << 56, 1 << 48, 1 << 40, 1 << 32]
 
 // Returns the masks for the word that starts at this byte.
-fn text_masks(first: Int) -> [u64; 13] {
+fn text_masks(first: InlineSize) -> [u64; 13] {
   var masks = [u64.max_value(); 13]
   for size in 0..min(first + 8, 13) {
     masks[size] = ~(u64.max_value() >> (8 * max(size - first, 0)))

@@ -34,7 +34,7 @@ fn Store.sweep(edit self, edit strands: [Strand]) {
   // Text that overlaps or touches makes one run, which slides down once its end is known.
   var run = Run { kept: 0, start: 0, end: 0 }
   spec var packed: List<u8> = []
-  new_base = @base + @buffer.bytes().size
+  new_base: Base = @base + @buffer.bytes().size
   for i, place in places {
     invariant @base == old @base
       and run.has_packed(packed, @buffer.bytes(), (old self).buffer.bytes())

@@ -36,14 +36,17 @@ TooLong is Shown {
 
 pub type Order = less | equal | greater
 
+// This leaves room for the address of every byte in a buffer, even after the next compaction.
+type Base = Int where 0 <= it <= Int.max_value() - (1 << 58)
+
 // Holds the text of long strands. Use a long strand only with the store that made it.
 pub type Store {
   buffer: Buffer,
 
   // The address of the buffer's first byte. A compaction moves it past every address that has been
   // given out, so a strand that was left out can never be mistaken for one that's in the buffer.
-  base: Int,
-} where base >= 0
+  base: Base,
+}
   // Only a compaction changes text that's already there.
   claim every pub method except [compact, compact_with] { @extends(old self) }
   // A strand that's stale stays so.
@@ -235,7 +238,7 @@ simd fn Store.less_by_text(self, a: Strand, b: Strand) -> Bool {
 }
 
 inline fn Store.first_twelve(self, s: Strand) -> Strand {
-  require not s.is_inline()
+  proved require not s.is_inline()
   claim result.stands_for(@text_of(s)[..12])
 
   strand.pack(@stored(s)[..max_inline_size])
@@ -325,7 +328,7 @@ pub inline fn Store.slice(self, s: Strand, from: Int, to: Int) -> Strand {
   if s.is_inline() { return strand.slice(s, from, to) }
   part = @stored(s)[from..to]
   if part.size <= max_inline_size { return strand.pack(part) }
-  strand.long(part.load_be32(0), s.address() + from, part.size)
+  strand.long(part.load_be32(0), @base + @start_of(s) + from, part.size)
 }
 
 // Removes ASCII whitespace from both ends: spaces, tabs, line feeds, form feeds and carriage
@@ -565,12 +568,12 @@ pub fn Store.compact_with(edit self, walk: fn(edit Keeper)) {
 // What `compact_with` lends to its closure. Its base and size are the store's before the
 // compaction. For the claims, it also has the store as it was and, in the second walk, as it is.
 pub unique type Keeper {
-  base: Int,
+  base: Base,
   old_size: Size,
   pass: Pass,
   before: ProofOnly<Store>,
   after: ProofOnly<Store>,
-} where base >= 0
+}
   claim @before.base == @base and @before.size() == @old_size
   claim match @pass {
     :finding(marks) => marks.fits(@old_size)
@@ -658,7 +661,7 @@ inline fn Store.append_block(edit self, start: Size) {
 
 // Returns a long strand's text.
 inline fn Store.stored(self, s: Strand) -> [u8] {
-  require not s.is_inline()
+  proved require not s.is_inline()
   claim result == @text_of(s) and result.size == s.size()
 
   start = @start_of(s)
@@ -670,9 +673,7 @@ inline fn Store.start_of(self, s: Strand) -> Size {
 }
 
 // Returns where a long strand's text starts in a buffer, or none if its address is outside it.
-inline fn locate(s: Strand, base: Int, buffer_size: Size) -> Size? {
-  require base >= 0
-
+inline fn locate(s: Strand, base: Base, buffer_size: Size) -> Size? {
   if s.address() < base or s.address() - base > buffer_size - s.size() { return none }
   s.address() - base
 }
