@@ -1,0 +1,69 @@
+// Rules about several calls, in a caller's words. The claims on each call are about calls that
+// return, so these also say that a strand which the store holds never makes one panic.
+import ./twowords { Order, Store, Strand, TooLong }
+import ./strand
+
+// Two texts compare as their bytes do, whatever else is in the store.
+pub fn comparing_is_byte_order(edit store: Store, a: [u8], b: [u8]) -> Bool fails TooLong {
+  claim never panics
+  claim if succeeds { result }
+
+  left = store.add(a)
+  spec earlier = store
+  right = store.add(b)
+  proof twowords.keeps_text(earlier, store, left)
+  expected: Order = if a < b { :less } else if a == b { :equal } else { :greater }
+  store.compare(left, right) == expected
+    and store.less(left, right) == (a < b)
+    and store.equals(left, right) == (a == b)
+}
+
+// However a short text was made, it's the same two words, and any store can read it.
+pub proof fn short_text_has_one_form(store: Store, s: Strand, other: Store) {
+  require store.holds(s), store.text_of(s).size <= 12
+  claim s.is_inline() and Strand.short(store.text_of(s)) == s
+  claim other.reads(s, store.text_of(s))
+
+  if Strand.short(store.text_of(s)) is some(made) {
+    strand.same_text(made, s, s.inline_text(), s.inline_text())
+  }
+}
+
+pub fn reading_never_panics(store: Store, a: Strand, b: Strand, from: Int, to: Int) {
+  require store.holds(a), store.holds(b), 0 <= from <= to <= a.size()
+  claim never panics
+
+  _ = (store.bytes(a), store.text(a), store.with_bytes(a, bytes => bytes.size))
+  _ = (store.equals(a, b), store.less(a, b), store.compare(a, b))
+  _ = (store.slice(a, from, to), store.trim(a), store.trim_start(a), store.trim_end(a))
+}
+
+pub fn joining_never_panics(edit store: Store, a: Strand, b: Strand) -> Strand fails TooLong {
+  require store.holds(a), store.holds(b)
+  claim never panics
+
+  store.join(a, b)
+}
+
+pub fn changing_case_never_panics(edit store: Store, s: Strand, is_lower: Bool) -> Strand {
+  require store.holds(s)
+  claim never panics
+
+  if is_lower { store.lower_ascii(s) } else { store.upper_ascii(s) }
+}
+
+// What a caller reads is the same after a compaction. A long strand that was left out can't be
+// read, even once new text has taken its place.
+pub fn compacting_is_safe(edit store: Store, kept: Strand, dropped: Strand, later: [u8]) -> Bool
+    fails TooLong {
+  require store.holds(kept), store.holds(dropped), not dropped.is_inline()
+  claim if succeeds { result }
+
+  text = store.bytes(kept)
+  var strands = [kept]
+  store.compact(edit strands)
+  spec compacted = store
+  _ = store.add(later)
+  proof twowords.keeps_text(compacted, store, strands[0])
+  store.bytes(strands[0]) == text and not store.holds(dropped)
+}
