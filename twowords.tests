@@ -378,6 +378,42 @@ test "a second walk can't keep text that the first one let go" {
   })
 }
 
+test "a walk can't swap its keeper for another store's" {
+  expect_panic(() => {
+    var store = Store.new(), other = Store.new()
+    s = store.add("only one of the stores has any text")
+    store.compact_with((edit keeper) => {
+      other.compact_with((edit other_keeper) => swap(edit keeper, edit other_keeper))
+    })
+
+    s
+  })
+}
+
+type StaleUse = bytes | text | less | join | lower | sort_by | compact_with
+
+test "no call reads a stale strand, though other text with its prefix has taken its place" {
+  use = each(StaleUse.all)
+  expect_panic(() => {
+    var store = Store.new()
+    var stale = store.add("Same prefix, old text")
+    store.compact_with((edit _) => {})
+    fresh = store.add("Same prefix, new text")
+    var both = [stale, fresh]
+    match use {
+      :bytes => _ = store.bytes(stale)
+      :text => _ = store.text(stale)
+      :less => _ = store.less(fresh, stale)
+      :join => _ = store.join(fresh, stale)
+      :lower => _ = store.lower_ascii(stale)
+      :sort_by => store.sort_by(edit both, s => s)
+      :compact_with => store.compact_with((edit keeper) => keeper.keep(edit stale))
+    }
+
+    fresh
+  })
+}
+
 fn expect_panic(call: concurrent fn() -> Strand fails TooLong) {
   sim.allow_panics(1)
   expect tasks.isolated(f: call) fails tasks.StopReport { reason: :panic, .. }

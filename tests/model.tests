@@ -8,11 +8,15 @@ type Step =
   | join(u8, u8)
   | slice(u8, u8, u8)
   | trim(u8)
+  | trim_start(u8)
+  | trim_end(u8)
   | lower(u8)
   | upper(u8)
   | forget(u8)
   | sort
+  | sort_by
   | compact
+  | compact_with
 
 // Joins can double a string at each step, so one that would pass this size adds nothing.
 const largest_join = 300
@@ -46,6 +50,14 @@ fn Both.run(edit self, step: Step) {
       (s, bytes) = @pick(choice)
       @push(@store.trim(s), bytes.trim().list())
     }
+    :trim_start(choice) => {
+      (s, bytes) = @pick(choice)
+      @push(@store.trim_start(s), bytes.trim_start().list())
+    }
+    :trim_end(choice) => {
+      (s, bytes) = @pick(choice)
+      @push(@store.trim_end(s), bytes.trim_end().list())
+    }
     :lower(choice) => {
       (s, bytes) = @pick(choice)
       @push(@store.lower_ascii(s), bytes.lower_ascii())
@@ -63,9 +75,23 @@ fn Both.run(edit self, step: Step) {
       @store.sort(edit @strands)
       @plain.sort()
     }
-    :compact => {
+    :sort_by => {
+      var records = List.filled_by(@strands.size, i => (@strands[i], i))
+      @store.sort_by(edit records, record => record.0)
+      expect records.map(record => record.1) == @plain.sorted_indexes((a, b) => a < b)
+      @strands = records.map(record => record.0)
+      @plain.sort()
+    }
+    :compact | :compact_with => {
       before = @strands.list()
-      @store.compact(edit @strands)
+      if step is :compact {
+        @store.compact(edit @strands)
+      } else {
+        @store.compact_with((edit keeper) => {
+          for edit s in @strands { keeper.keep(edit s) }
+        })
+      }
+
       expect @store.size() <= @plain.sum(bytes => if bytes.size > 12 { bytes.size } else { 0 })
       expect before.all(s => @store.holds(s) == s.is_inline())
     }
