@@ -182,10 +182,13 @@ fn Store.places_of(self, strands: [Strand]) -> List<Place> {
 fn Store.find_places(self, strands: [Strand], from: Size, to: Size, edit places: [Place]) {
   require from <= to <= strands.size
   claim if places.size == @places_in(strands, from, to).size {
-    places == @places_in(strands, from, to)
+    places == @places_in(strands, from, to) and @can_locate(strands, from, to)
   }
 
-  claim @can_locate(strands, from, to)
+  if places.is_empty() {
+    prove every i in from..to { strands[from..to][i - from] == strands[i] }
+    return
+  }
 
   var found = 0
   for position in from..to {
