@@ -36,7 +36,6 @@ internal fn BitKey.new(differing: U128, max_bits: KeyBits) -> BitKey<runs> {
   var shifts: [Shift; runs] = [0; runs], masks = [u64(0); runs], left = all, below: Int = bits
   for run in 0..runs {
     invariant 0 <= below <= bits and every mask in masks { mask >> bits == 0 }
-    invariant every later in run..runs { masks[later] == 0 }
     invariant is_key_so_far(shifts, masks, run, all, left, below)
 
     spec earlier = (shifts, masks, left, below)
@@ -108,8 +107,6 @@ internal inline fn BitKey.of(self, number: U128) -> u32 {
   window = window_of(number, @is_in_low, @skip)
   var key: u64 = 0
   for run in 0..runs {
-    invariant key == key_of(@shifts, @masks, run, window) and key >> @bits == 0
-
     proof stays_below(key, window >> @shifts[run], @masks[run], @bits)
     key |= (window >> @shifts[run]) & @masks[run]
   }

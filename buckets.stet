@@ -1,3 +1,13 @@
+// Splits a large list into buckets, in place and on all cores.
+//
+// 1. Each stripe of the list is read into a small tray for each bucket. A full tray is written back
+//    over the part of the stripe that's been read, as a block.
+// 2. Each block is moved once, to be with the others of its bucket.
+// 3. Each bucket is topped up from the trays, and is finished while it's still in the cache.
+//
+// So memory is only read and written a kilobyte at a time, and the list is never copied. The idea
+// is that of IPS4o, by Axtmann, Witt, Ferizovic and Sanders.
+
 part proofs/buckets
 
 import parallel
@@ -45,11 +55,7 @@ simd fn Splitter.number<T: Words + Plain>(self, items: [T], edit numbers: [u8]) 
     keys[i] = @key.of(item.words())
   }
 
-  for i in 0..items.size {
-    invariant every j in 0..i { numbers[j] == @bucket(items[j]) }
-
-    numbers[i] = @bucket_of[keys[i]]
-  }
+  for i in 0..items.size { numbers[i] = @bucket_of[keys[i]] }
 }
 
 // What's left once a stripe has been read: the bucket of each block at its start, and the trays.
@@ -118,7 +124,6 @@ internal fn split<T: Words + Plain>(
 
   var in_place: [Size; count] = [0; count], overhangs = List<List<T>>()
   for bucket in 0..count {
-    invariant overhangs.size == bucket
     invariant every b in 0..bucket {
       bounds[b] + in_place[b] <= bounds[b + 1]
         and identical(
@@ -131,10 +136,6 @@ internal fn split<T: Words + Plain>(
     size = if block_counts[bucket] > 0 { bounds[bucket] % block_size } else { 0 }
     overhangs.push(items[bounds[bucket] - size..bounds[bucket]].list())
     in_place[bucket] = block_counts[bucket] * block_size - size
-    prove identical(
-      overhangs[bucket] + items[bounds[bucket]..bounds[bucket] + in_place[bucket]],
-      in_blocks(unmoved, labels, bucket),
-    )
   }
 
   done = Split { bounds, in_place, overhangs, stripes }
@@ -164,7 +165,6 @@ internal fn Split.top_up(self, bucket: Bucket, edit part: [T]) {
   for i, stripe in @stripes {
     invariant at <= part.size and identical(part[..at], start + in_trays(@stripes[..i], bucket))
 
-    proof one_more_tray(@stripes, i, bucket)
     at = put(edit part, at, stripe.tray(bucket))
   }
 }
@@ -185,7 +185,6 @@ fn stripe_edges(size: Size, blocks_in_stripe: u16) -> List<Int> {
 
   var edges: List<Int> = [0], at = 0
   while at < size {
-    invariant 0 <= at <= size and are_edges(edges, at) and (at == size or at % block_size == 0)
     decreases size - at
 
     at = min(at + Int(blocks_in_stripe) * block_size, size)
@@ -220,12 +219,10 @@ simd fn fill_blocks<T: Words + Plain>(edit items: [T], splitter: Splitter) -> St
 
   var numbers = [u8(0); batch_size]
   for start in 0..items.size by batch_size {
-    invariant stripe.has_read(items, old items, min(start, items.size), splitter)
-
     size = min(batch_size, items.size - start)
     splitter.number(items[start..start + size], edit numbers[..size])
-    prove every i in 0..size { numbers[i] == splitter.bucket((old items)[start + i]) }
     for i in 0..size {
+      // The blocks and trays hold all that's been read, and nothing unread has been overwritten.
       invariant stripe.has_read(items, old items, start + i, splitter)
 
       stripe.read(
@@ -257,15 +254,10 @@ inline fn Stripe.read<T: Words + Plain>(
   filled = @tray_sizes[bucket]
   @trays[bucket * block_size + filled] = items[at]
   @tray_sizes[bucket] = (filled + 1) % block_size
-  prove every b in 0..count { b == bucket or identical(@tray(b), (old self).tray(b)) }
-  proof sum_with((old self).tray_sizes, bucket, @tray_sizes[bucket], size => Int(size))
   if filled == block_size - 1 {
-    prove identical(block(@trays, bucket), (old self).tray(bucket) + [unread[at]])
     put_block(edit items, @blocks.size, @trays.chunk(bucket, block_size))
     @blocks.push(bucket)
     proof adds_block(items, old items, old @blocks, bucket)
-  } else {
-    prove identical(@tray(bucket), (old self).tray(bucket) + [unread[at]])
   }
 
   prove every b in 0..count {
@@ -294,8 +286,6 @@ fn label_places<T: Plain>(stripes: [Stripe<T>], edges: [Int]) -> List<Label> {
 
   var labels = List<Label>()
   for i, stripe in stripes {
-    invariant labels == labels_of(stripes, edges, i)
-
     labels.extend(stripe.blocks)
     labels.grow_by(max(edges[i + 1] / block_size - labels.size, 0), unset)
   }
@@ -307,9 +297,7 @@ fn count_blocks(labels: [Label]) -> [Size; count] {
   claim every bucket in 0..count { result[bucket] == labels.count_of(bucket) }
 
   var counts: [Size; count] = [0; count]
-  for i, label in labels {
-    invariant every bucket in 0..count { counts[bucket] == labels[..i].count_of(bucket) }
-
+  for label in labels {
     if label != unset { counts[label] += 1 }
   }
 
@@ -321,13 +309,10 @@ fn find_bounds<T: Plain>(block_counts: [Size; count], stripes: [Stripe<T>]) -> L
 
   var bounds: List<Int> = [0]
   for bucket in 0..count {
-    invariant are_bounds(bounds, block_counts, stripes, bucket)
-
     var size = block_counts[bucket] * block_size
     for i, stripe in stripes {
       invariant size == block_counts[bucket] * block_size + in_trays(stripes[..i], bucket).size
 
-      proof one_more_tray(stripes, i, bucket)
       size += stripe.tray(bucket).size
     }
 
@@ -348,7 +333,6 @@ fn block_sources(labels: [Label], bounds: [Int]) -> List<Int> {
   var sources = List.filled(labels.size, unset), unused = List<Int>()
   var next = bounds.map(start => start / block_size)
   for place, label in labels {
-    invariant sources.size == labels.size and next.size == bounds.size
     invariant every bucket in 0..count {
       next[bucket] == bounds[bucket] / block_size + labels[..place].count_of(bucket)
     }
@@ -364,7 +348,7 @@ fn block_sources(labels: [Label], bounds: [Int]) -> List<Int> {
         targets_differ(labels, bounds, p, place)
       }
 
-      prove next[label] == target(labels, bounds, place) by { unfold target(labels, bounds, place) }
+      prove next[label] == target(labels, bounds, place)
       sources[next[label]] = place
       next[label] += 1
     }
@@ -373,7 +357,6 @@ fn block_sources(labels: [Label], bounds: [Int]) -> List<Int> {
   for place in 0..sources.size {
     invariant has_sources(sources, labels, bounds, labels.size)
       and are_apart(sources, unused, labels.size)
-    invariant every p in 0..place { sources[p] != unset }
 
     if sources[place] == unset {
       sources[place] = unused.pop() else panic("as many places are unused as unset")
@@ -391,8 +374,9 @@ simd fn move_blocks<T: Plain>(edit items: [T], take sources: List<Int>) {
   }
 
   for start in 0..sources.size {
-    invariant sources.size == (old sources).size and shuffles.is_shuffle(sources)
     invariant every p in 0..start { sources[p] == p }
+
+    // Each place's source still has the block that the place wants.
     invariant every p in 0..sources.size {
       identical(block(items, sources[p]), block(old items, (old sources)[p]))
     }

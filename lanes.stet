@@ -46,8 +46,6 @@ internal inline fn is_in_case(bytes: [u8], case: Case) -> Bool {
 
   last = bytes.size - 8
   for at in 0..last by 8 {
-    invariant every i in 0..at { byte_in_case(bytes[i], case) == bytes[i] }
-
     if not is_word_in_case(bytes, at, case) { return false }
   }
 
@@ -59,8 +57,6 @@ inline fn is_word_in_case(bytes: [u8], at: Int, case: Case) -> Bool {
   claim result == every i in at..at + 8 { byte_in_case(bytes[i], case) == bytes[i] }
 
   word = bytes.load_le64(at)
-  proof loaded_word_has_bytes(bytes, at)
-  proof bytes_in_case(word, case)
   to_case(word, case) == word
 }
 
@@ -92,7 +88,6 @@ inline fn store_in_case(edit bytes: [u8], at: Int, word: u64, case: Case) {
   }
 
   bytes.store_le64(at, to_case(word, case))
-  proof loaded_word_has_bytes(bytes, at)
   proof bytes_in_case(word, case)
 }
 

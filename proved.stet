@@ -62,8 +62,6 @@ pub fn compacting_is_safe(edit store: Store, kept: Strand, dropped: Strand, late
   text = store.bytes(kept)
   var strands = [kept]
   store.compact(edit strands)
-  spec compacted = store
   _ = store.add(later)
-  proof twowords.keeps_text(compacted, store, strands[0])
   store.bytes(strands[0]) == text and not store.holds(dropped)
 }

@@ -56,8 +56,6 @@ inline fn is_in_order<T: Words + Plain>(items: [T]) -> Bool {
   claim if result { is_sorted(items) }
 
   for j in 1..items.size {
-    invariant is_sorted(items[..min(j, items.size)])
-
     if less(items[j], items[j - 1]) { return false }
   }
 
@@ -68,11 +66,7 @@ inline fn insertion_sort<T: Words + Plain>(edit items: [T]) {
   require items.size <= max_insertion_size
   claim is_permutation(items, old items) and is_sorted(items)
 
-  for i in 1..items.size {
-    invariant is_permutation(items, old items) and is_sorted(items[..min(i, items.size)])
-
-    _ = insert(edit items, i)
-  }
+  for i in 1..items.size { _ = insert(edit items, i) }
 }
 
 inline fn less<T: Words + Plain>(a: T, b: T) -> Bool {
@@ -98,10 +92,7 @@ inline fn insert<T: Words + Plain>(edit items: [T], from: Size) -> Size {
   furthest = max(from - max_insertion_size, 0)
   var at = from
   while at > furthest and less(item, items[at - 1]) {
-    invariant furthest <= at <= from
-      and is_inserted(items.with_item_at(at, item), old items, from, at)
     invariant is_permutation(items.with_item_at(at, item), old items)
-    invariant every i in at..from { value(item) < value((old items)[i]) }
 
     spec earlier = items.with_item_at(at, item)
     items[at] = items[at - 1]
@@ -161,18 +152,6 @@ fn differing_bits_in_parts<T: Words + Plain>(items: [T]) -> U128 {
       differ_within(items[i].words(), first, differing)
     }
 
-    prove every i in 0..min((done + 1) * max_cached_size, items.size) {
-      differ_within(items[i].words(), first, differing.bit_or(bits))
-    } by {
-      within_more(items[i].words(), first, differing, bits)
-      if i >= done * max_cached_size {
-        prove identical(
-          items[i],
-          items.chunk_up_to(done, max_cached_size)[i - done * max_cached_size],
-        )
-      }
-    }
-
     differing = differing.bit_or(bits)
   }
 
@@ -189,11 +168,6 @@ fn group_keys<T: Words + Plain>(items: [T], key: BitKey<4>) -> List<u8> {
   }
 
   for k, share in counts {
-    invariant bucket_of.size == k and is_rising(bucket_of)
-    invariant every bucket in bucket_of {
-      bucket <= seen * (buckets.count - 2) / sample_size + Int(k > counts.size / 2)
-    }
-
     // Going by the middle of its share keeps a very common key apart from its neighbors. And
     // however badly the sample misleads, no bucket has both values of the first bit.
     bucket_of.push(
@@ -221,7 +195,9 @@ fn sort_in_cache<T: Words + Plain>(edit items: [T], levels_left: Size) {
 
   for i in 1..items.size {
     invariant is_permutation(items, old items) and is_sorted(items[..i])
-    invariant is_sorted_by(key, items) and fits(key, items)
+
+    // Items only move among those with the same key.
+    invariant is_sorted_by(key, items)
 
     if less(items[i], items[i - 1]) { settle(edit items, i, key, levels_left) }
   }
@@ -243,10 +219,8 @@ inline fn settle<T: Words + Plain>(edit items: [T], i: Size, key: BitKey<6>, lev
   // Too many items tie on this key, so they get a level of their own.
   (start, end) = tied_range(items, i, key)
   spec unsorted = items
-  prove start <= at and is_sorted(items[..start])
   sort(edit items[start..end], levels_left)
   proof sorts_ties(key, items, unsorted, start, end)
-  proof key_still_fits(key, items, unsorted)
 }
 
 // Returns the range of the items that have the same key as one of them.
@@ -279,18 +253,13 @@ simd fn sort_by_key<T: Words + Plain>(edit items: [T], key: BitKey<6>) {
   var lows = List.filled(1 << low_bits, u16(0))
   var highs = List.filled(1 << (key.bits - low_bits), u16(0))
   for i, k in keys {
-    invariant has_counts(lows, low_digits[..i]) and has_counts(highs, high_digits[..i])
-
     count_digit(edit lows, Int(k & low_mask), proof_only(low_digits[..i]))
     count_digit(edit highs, Int(k >> low_bits), proof_only(high_digits[..i]))
-    prove low_digits[..i + 1] == low_digits[..i] + [Int(k & low_mask)]
-    prove high_digits[..i + 1] == high_digits[..i] + [Int(k >> low_bits)]
   }
 
   counts_to_starts(edit lows, proof_only(low_digits))
   var order = List.filled(items.size, u16(0))
   for i, k in keys {
-    invariant has_next_slots(lows, low_digits, i)
     invariant every j in 0..i { order[counting.slot(low_digits, j)] == j }
 
     order[take_slot(edit lows, Int(k & low_mask), proof_only(low_digits), proof_only(i))] = u16(i)
@@ -299,15 +268,11 @@ simd fn sort_by_key<T: Words + Plain>(edit items: [T], key: BitKey<6>) {
   spec by_low = counting.sources(low_digits)
   spec digits = reordered(high_digits, by_low)
   proof counting.sorts_stably(low_digits)
-  prove every j in 0..order.size { order[j] == by_low[j] }
   proof same_counts(highs, high_digits, by_low)
 
   counts_to_starts(edit highs, proof_only(digits))
   for done, i in order {
     invariant has_next_slots(highs, digits, done)
-    invariant every j in 0..done {
-      identical(items[counting.slot(digits, j)], unsorted[by_low[j]])
-    }
 
     items[take_slot(edit highs, Int(keys[i] >> low_bits), proof_only(digits), proof_only(done))] =
       unsorted[i]
@@ -343,7 +308,6 @@ inline fn take_slot(
     0 <= counting.slot(digits, j) < digits.size and counting.slot(digits, j) != result
   }
 
-  proof counting.takes_slot(digits, i)
   proof counting.slots_are_a_shuffle(digits)
   edit next = slots[digit]
   next += 1
@@ -357,11 +321,7 @@ inline fn counts_to_starts(edit counts: [u16], digits: ProofOnly<List<Int>>) {
   var total: u16 = 0
   for digit in 0..counts.size {
     invariant total == counting.first_slot(digits, digit)
-    invariant every d in 0..counts.size {
-      counts[d] == if d < digit { counting.first_slot(digits, d) } else { digits.count_of(d) }
-    }
 
-    proof counting.slots_adjoin(digits, digit)
     total += replace(edit counts[digit], total)
   }
 }
@@ -371,18 +331,7 @@ simd fn differing_bits<T: Words + Plain>(items: [T], first: U128) -> U128 {
   claim every item in items { differ_within(item.words(), first, result) }
 
   var high: u64 = 0, low: u64 = 0
-  for done, item in items {
-    invariant every i in 0..done { differ_within(items[i].words(), first, U128 { high, low }) }
-
-    prove every i in 0..done + 1 {
-      differ_within(items[i].words(), first, U128 {
-        high: high | (item.words().high ^ first.high),
-        low: low | (item.words().low ^ first.low),
-      })
-    } by {
-      within_more(items[i].words(), first, U128 { high, low }, item.words().bit_xor(first))
-    }
-
+  for item in items {
     high |= item.words().high ^ first.high
     low |= item.words().low ^ first.low
   }

@@ -186,11 +186,9 @@ internal inline fn slice(s: Strand, from: InlineSize, to: InlineSize) -> Strand 
 
 // Zeroes all but the first `size` bytes.
 inline fn cut(head: u64, tail: u64, size: InlineSize) -> (u64, u64) {
-  claim (result.1 & low_half) == 0 by { cases size }
+  claim (result.1 & low_half) == 0
   claim every i in 0..12 {
     word_byte(result.0, result.1, i) == if i < size { word_byte(head, tail, i) } else { 0 }
-  } by {
-    cases size
   }
 
   (head & head_masks[size], tail & tail_masks[size])
@@ -199,7 +197,7 @@ inline fn cut(head: u64, tail: u64, size: InlineSize) -> (u64, u64) {
 // Moves text forward by `gap` bytes, and drops the bytes that were there.
 inline fn move_forward(head: u64, tail: u64, gap: InlineSize) -> (u64, u64) {
   proved require (tail & low_half) == 0
-  claim (result.1 & low_half) == 0 by { cases gap }
+  claim (result.1 & low_half) == 0
   claim every i in 0..12 {
     word_byte(result.0, result.1, i)
       == if i + gap < 12 { word_byte(head, tail, i + gap) } else { 0 }
@@ -240,11 +238,9 @@ inline fn Strand.text_words(self) -> (u64, u64) {
 inline fn move_back(head: u64, tail: u64, gap: InlineSize) -> (u64, u64) {
   proved require (tail & low_half) == 0
   proved require every i in 0..12 { i + gap < 12 or word_byte(head, tail, i) == 0 }
-  claim (result.1 & low_half) == 0 by { cases gap }
+  claim (result.1 & low_half) == 0
   claim every i in 0..12 {
     word_byte(result.0, result.1, i) == if i < gap { 0 } else { word_byte(head, tail, i - gap) }
-  } by {
-    cases gap, i
   }
 
   // The bytes that are rotated off the end of the head are those that move to the tail.
@@ -270,10 +266,6 @@ inline fn from_words(head: u64, tail: u64, size: InlineSize) -> Strand {
   claim result.size() == size
   claim every i in 0..12 { result.byte(i) == word_byte(head, tail, i) }
 
-  prove every i in 0..12 {
-    word_byte(head, tail | u64(size), i) == word_byte(head, tail, i)
-  }
-
   Strand { head, tail: tail | u64(size) }
 }
 
@@ -293,15 +285,12 @@ internal inline fn is_plainly_trimmed(s: Strand) -> Bool {
   claim if result { s.inline_text().trim() == s.inline_text() }
 
   is_plain = ends_are_above_spaces(s.head, s.tail, s.size())
-  proof if is_plain { trims_to(s.inline_text(), 0, s.size()) }
   is_plain
 }
 
 inline fn ends_are_above_spaces(head: u64, tail: u64, size: InlineSize) -> Bool {
   claim if result and size > 0 {
     word_byte(head, tail, 0) > ' ' and word_byte(head, tail, size - 1) > ' '
-  } by {
-    cases size
   }
 
   last_word = if size <= 8 { head } else { tail }
@@ -319,7 +308,6 @@ internal inline fn trim_spaces(s: Strand) -> Strand {
   (head, tail) = cut(unspaced_head, unspaced_tail, s.size())
   if (head | tail) == 0 {
     prove every i in 0..12 { word_byte(head, tail, i) == 0 }
-    proof trim_ignores_margins(s.inline_text(), 0, 0)
     return Strand.empty()
   }
 

@@ -71,21 +71,14 @@ internal fn Marks.into_moves(take self) -> Moves {
   spec marks = self
   var live = take @live, counts = take @reach, reach: Size = 0, total: Size = 0
   for block in 0..live.size {
-    invariant every b in block..live.size {
-      live[b] == marks.live[b] and counts[b] == marks.reach[b]
-    }
-
     invariant every b in 0..block { marks.reach[b] <= reach }
     invariant reach == 0 or any b in 0..block { marks.reach[b] == reach }
     invariant every at in 0..block * block_size { is_set(live, at) == marks.covers(at) }
     invariant total == rank(live, block * block_size)
-    invariant every b in 0..block { counts[b] == rank(live, b * block_size) }
 
     spec earlier = live
     live[block] = with_bits(live[block], 0, max(reach - block * block_size, 0))
-    prove every b in 0..=block { rank(live, b * block_size) == rank(earlier, b * block_size) } by {
-      same_rank(live, earlier, b * block_size)
-    }
+    prove every b in 0..=block { rank(live, b * block_size) == rank(earlier, b * block_size) }
 
     proof rank_in_block(live, block, block_size)
     reach = max(reach, replace(edit counts[block], total))
@@ -113,22 +106,17 @@ internal fn Moves.apply(self, edit buffer: List<u8>) {
   var start: Size = 0, kept: Size = 0, is_in_run: u64 = 0
   for block, live in @live {
     invariant has_slid(@live, old buffer, buffer, start, kept)
-    invariant is_run(@live, start, block * block_size, is_in_run)
 
     // An edge is a byte that differs from the one before it. The bit for the end of the buffer is
     // clear, so the last run has an edge too.
     var edges = edges_of(live, is_in_run)
     spec var done = 0
     while edges != 0 {
-      invariant has_slid(@live, old buffer, buffer, start, kept)
-      invariant 0 <= done <= block_size and are_edges(edges, live, done, is_in_run)
       invariant is_run(@live, start, block * block_size + done, is_in_run)
 
       position = block * block_size + edges.trailing_zeros()
       proof next_edge(edges, live, done, is_in_run)
-      prove is_run(@live, start, position, is_in_run)
       prove is_set(@live, position) != (is_in_run == 1)
-      prove position <= buffer.size
       spec earlier = buffer
       proof rank_of_run(@live, start, position, is_in_run)
       if is_in_run == 1 {
@@ -146,8 +134,6 @@ internal fn Moves.apply(self, edit buffer: List<u8>) {
     proof no_more_edges(live, done, is_in_run)
   }
 
-  prove not is_set(@live, @live.size * block_size - 1)
-  proof rank_of_run(@live, start, buffer.size, 0)
   buffer.truncate(kept)
 }
 

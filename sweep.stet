@@ -36,8 +36,8 @@ fn Store.sweep(edit self, edit strands: [Strand]) {
   spec var packed: List<u8> = []
   new_base: Base = @base + @buffer.bytes().size
   for i, place in places {
-    invariant @base == old @base
-      and run.has_packed(packed, @buffer.bytes(), (old self).buffer.bytes())
+    // `packed` is the new buffer so far: what has slid down, and then the run.
+    invariant run.has_packed(packed, @buffer.bytes(), (old self).buffer.bytes())
     invariant every j in i..places.size {
       run.start <= places[j].start
         and strands[places[j].position] == (old strands)[places[j].position]
@@ -59,7 +59,6 @@ fn Store.sweep(edit self, edit strands: [Strand]) {
     strands.prefetch(ahead.position)
     @buffer.bytes().prefetch(ahead.start)
 
-    spec (earlier, unmoved) = (packed, strands)
     s = strands[place.position]
     start = run.add(
       edit @buffer.bytes(),
@@ -71,26 +70,7 @@ fn Store.sweep(edit self, edit strands: [Strand]) {
     spec packed = run.packed(@buffer.bytes(), (old self).buffer.bytes())
     strands[place.position] = strand.long(s.prefix(), new_base + start, s.size())
 
-    prove every j in 0..i { strands[places[j].position] == unmoved[places[j].position] }
-    prove (old self).has_moved(s, strands[place.position], packed) by {
-      unfold (old self).has_moved(s, strands[place.position], packed)
-    }
-
-    prove every j in 0..i {
-      (old self).has_moved((old strands)[places[j].position], strands[places[j].position], packed)
-    } by {
-      stays_moved(
-        old self,
-        (old strands)[places[j].position],
-        strands[places[j].position],
-        earlier,
-        packed,
-      )
-    }
-
-    prove every at in earlier.size..packed.size {
-      has_address(strands[places[i].position], new_base + at)
-    }
+    prove (old self).has_moved(s, strands[place.position], packed)
   }
 
   run.slide(edit @buffer.bytes(), proof_only(packed), proof_only((old self).buffer.bytes()))
@@ -160,7 +140,6 @@ fn Store.places_of(self, strands: [Strand]) -> List<Place> {
       bounds[k] == @places_in(strands, 0, part_edge(k, strands.size)).size
     }
 
-    proof places_adjoin(self, strands, part_edge(i, strands.size), part_edge(i + 1, strands.size))
     total += count
     bounds.push(total)
   }
@@ -185,10 +164,7 @@ fn Store.find_places(self, strands: [Strand], from: Size, to: Size, edit places:
     places == @places_in(strands, from, to) and @can_locate(strands, from, to)
   }
 
-  if places.is_empty() {
-    prove every i in from..to { strands[from..to][i - from] == strands[i] }
-    return
-  }
+  if places.is_empty() { return }
 
   var found = 0
   for position in from..to {

@@ -16,10 +16,7 @@ fn has_long(strands: [Strand]) -> Bool {
 
   if strands.size <= part_size { return count_long(strands) > 0 }
   counts = count_long_in_parts(strands)
-  prove every i in 0..strands.size { strands[i].is_inline() or counts[i / part_size] > 0 } by {
-    from = part_edge(i / part_size, strands.size)
-    prove strands[from..part_edge(i / part_size + 1, strands.size)][i - from] == strands[i]
-  }
+  prove every i in 0..strands.size { strands[i].is_inline() or counts[i / part_size] > 0 }
 
   counts.any(count => count > 0)
 }
@@ -45,11 +42,7 @@ simd fn count_long(strands: [Strand]) -> Size {
   claim result == long_count(strands)
 
   var count = 0
-  for i, s in strands {
-    invariant 0 <= count <= i and count == long_count(strands[..i])
-
-    count += Int(not s.is_inline())
-  }
+  for s in strands { count += Int(not s.is_inline()) }
 
   count
 }
@@ -65,12 +58,11 @@ fn Store.break_ties(self, edit strands: [Strand]) {
 
   bounds = part_bounds(strands)
   parallel.parts(edit strands, bounds, (_i, edit part) => {
+    // The parts are proved as if they ran in order.
     invariant @has_sorted(strands[..bounds[_i]], (old strands)[..bounds[_i]])
     invariant strands[bounds[_i]..] == (old strands)[bounds[_i]..]
 
     spec done = strands[..bounds[_i]]
-    prove part == (old strands)[bounds[_i]..bounds[_i + 1]]
-    prove radix.is_sorted(part)
     @break_ties_in_part(edit part)
     proof adds_sorted_part(self, done, part, old strands, bounds[_i], bounds[_i + 1])
   })
@@ -84,10 +76,6 @@ fn part_bounds(strands: [Strand]) -> List<Int> {
 
   var bounds: List<Int> = [0]
   for at in part_size..strands.size by part_size {
-    invariant bounds.size > 0
-      and bounds[0] == 0
-      and every bound in bounds { is_between_runs(strands, bound) }
-
     bounds.push(strands.partition_point(s => s.prefix() < strands[at].prefix()))
   }
 
@@ -113,11 +101,8 @@ fn Store.break_ties_in_part(self, edit strands: [Strand]) {
 
     (start, end) = run_around(strands, i, done)
     spec earlier = strands
-    prove strands[start..end] == (old strands)[start..end]
     proof if are_in_word_order {
       prove is_between_runs(old strands, start) and is_between_runs(old strands, end)
-      prove radix.is_sorted(strands[start..end])
-      adds_short_ones(self, strands, old strands, done, start)
     }
 
     @sort_run(edit strands[start..end])
@@ -125,7 +110,6 @@ fn Store.break_ties_in_part(self, edit strands: [Strand]) {
       adds_sorted_part(self, earlier[..start], strands[start..end], old strands, start, end)
     }
 
-    prove strands[..end] == earlier[..start] + strands[start..end]
     done = end
   }
 
@@ -146,17 +130,9 @@ inline fn run_around(strands: [Strand], i: Size, from: Size) -> (Size, Size) {
 
   prefix = strands[i].prefix()
   var start = i, end = i + 1
-  while start > from and strands[start - 1].prefix() == prefix {
-    invariant from <= start <= i and every k in start..i + 1 { strands[k].prefix() == prefix }
+  while start > from and strands[start - 1].prefix() == prefix { start -= 1 }
 
-    start -= 1
-  }
-
-  while end < strands.size and strands[end].prefix() == prefix {
-    invariant i < end <= strands.size and every k in i..end { strands[k].prefix() == prefix }
-
-    end += 1
-  }
+  while end < strands.size and strands[end].prefix() == prefix { end += 1 }
 
   (start, end)
 }
@@ -184,7 +160,6 @@ inline fn Store.sort_run(self, edit strands: [Strand]) {
 
   @sort_by_text(edit strands[shorts..], 4, 2 * u64(strands.size).bit_width())
   proof shuffles.reorders_part(strands, parted, shorts, strands.size)
-  prove strands[..shorts] == parted[..shorts]
   if shorts > 0 { @merge(edit strands, shorts) }
 }
 
@@ -195,7 +170,6 @@ inline fn put_short_ones_first(edit strands: [Strand]) -> Size {
 
   var shorts = 0
   for i in 0..strands.size {
-    invariant is_permutation(strands, old strands) and are_parted(strands, shorts, i)
     invariant every k in i..strands.size { strands[k] == (old strands)[k] }
     invariant if radix.is_sorted(old strands) {
       every later in 0..strands.size {
@@ -225,7 +199,6 @@ inline fn Store.merge(self, edit strands: [Strand], short_count: Size) {
   // Merging from the back never overwrites a short strand that's still to be moved.
   longs = strands[short_count..].list()
   var shorts = short_count, longs_left = longs.size
-  prove old strands == all_shorts + longs
   while longs_left > 0 {
     invariant 0 <= shorts <= short_count
       and 0 <= longs_left <= longs.size
@@ -242,17 +215,7 @@ inline fn Store.merge(self, edit strands: [Strand], short_count: Size) {
     last_long = longs[longs_left - 1]
     start = @first_twelve(last_long)
     while shorts > 0 and strand.words_less(start, strands[shorts - 1]) {
-      invariant 0 <= shorts <= short_count and strands[..shorts] == all_shorts[..shorts]
-      invariant @is_merged(
-        all_shorts[..shorts],
-        longs[..longs_left],
-        strands[shorts + longs_left..],
-        old strands,
-        are_sorted,
-      )
-
       spec merged = strands[shorts + longs_left..]
-      prove strands[shorts - 1] == all_shorts[shorts - 1]
       proof if are_sorted {
         start_decides(self, all_shorts[shorts - 1], last_long, start)
       }
@@ -269,19 +232,16 @@ inline fn Store.merge(self, edit strands: [Strand], short_count: Size) {
       )
       strands[shorts + longs_left - 1] = strands[shorts - 1]
       shorts -= 1
-      prove strands[shorts + longs_left..] == [all_shorts[shorts]] + merged
     }
 
     spec merged = strands[shorts + longs_left..]
     proof if are_sorted and shorts > 0 {
-      prove strands[shorts - 1] == all_shorts[shorts - 1]
       start_decides(self, all_shorts[shorts - 1], last_long, start)
     }
 
     proof merges_last(self, longs, longs_left, all_shorts, shorts, merged, old strands, are_sorted)
     longs_left -= 1
     strands[shorts + longs_left] = last_long
-    prove strands[shorts + longs_left..] == [last_long] + merged
   }
 
   proof merge_ends(self, all_shorts, shorts, strands[shorts..], old strands, are_sorted)
@@ -317,11 +277,8 @@ inline fn Store.insert(self, edit strands: [Strand], from: Size) {
       every i in at..from { @text_of(s) < @text_of((old strands)[i]) }
     }
 
-    spec earlier = strands.with_item_at(at, s)
-    prove strands[at - 1] == (old strands)[at - 1] by { prove earlier[at - 1] == strands[at - 1] }
     strands[at] = strands[at - 1]
     at -= 1
-    prove strands.with_item_at(at, s) == earlier.swapped(at, at + 1)
   }
 
   strands[at] = s
@@ -331,8 +288,6 @@ inline fn Store.is_in_order(self, strands: [Strand]) -> Bool {
   claim if result and @holds_all(strands) { @is_sorted(strands) }
 
   for i in 1..strands.size {
-    invariant if @holds_all(strands) { @is_sorted(strands[..min(i, strands.size)]) }
-
     if @less(strands[i], strands[i - 1]) { return false }
   }
 
@@ -362,8 +317,6 @@ inline fn drop_bytes(word: u64, count: Size) -> u64 {
   require count <= 8
   claim every i in 0..8 {
     lanes.lane(result, i) == if i + count < 8 { lanes.lane(word, i + count) } else { 0 }
-  } by {
-    cases count, i
   }
 
   (word <<% (4 * count)) <<% (4 * count)
@@ -448,9 +401,7 @@ inline fn Store.sort_by_excerpts(self, edit strands: [Strand], from: Size) -> Li
     excerpts.push(Excerpt.new(@stored(s), from, i))
   }
 
-  spec unsorted = excerpts
   radix.sort(edit excerpts)
-  proof positions_are_shuffled(excerpts, unsorted)
   strands.copy_from(excerpts.map(excerpt => strands[excerpt.position()]))
   proof shuffles.gathers_all(strands, old strands, excerpts.map(excerpt => excerpt.position()))
   excerpts

@@ -152,8 +152,6 @@ pub inline fn Store.equals(self, a: Strand, b: Strand) -> Bool {
 
   claim if @holds(a) and @holds(b) { result == (@text_of(a) == @text_of(b)) }
 
-  proof words_agree_with_text(self, a, b)
-
   // This has one branch, and it's seldom taken, whichever way the answer goes.
   if strand.are_alike_and_long(a, b) { return a == b or @stored(a) == @stored(b) }
   (a.head == b.head) & (a.tail == b.tail)
@@ -224,11 +222,7 @@ simd fn Store.less_by_text(self, a: Strand, b: Strand) -> Bool {
   claim if @holds(a) and @holds(b) and not (a.is_inline() and b.is_inline()) {
     result == (@text_of(a) < @text_of(b))
   } by {
-    if a.is_inline() {
-      twelve_bytes_decide(self, a, b)
-    } else if b.is_inline() {
-      twelve_bytes_decide(self, b, a)
-    }
+    if a.is_inline() { twelve_bytes_decide(self, a, b) }
   }
 
   if a.is_inline() and b.is_inline() { return false }
@@ -339,7 +333,6 @@ pub inline fn Store.trim(self, s: Strand) -> Strand {
 
   if not s.is_inline() {
     text = @stored(s)
-    proof if text[0] > ' ' and text[text.size - 1] > ' ' { strand.trims_to(text, 0, text.size) }
     return if text[0] > ' ' and text[text.size - 1] > ' ' { s } else { @trim_any(s) }
   }
 
@@ -354,7 +347,6 @@ fn Store.trim_any(self, s: Strand) -> Strand {
   claim if s.is_inline() { is_untouched() }
 
   (from, to) = @trimmed_range(s)
-  proof strand.trims_to(@text_of(s), from, to)
   @slice(s, from, to)
 }
 
@@ -364,7 +356,6 @@ pub inline fn Store.trim_start(self, s: Strand) -> Strand {
   claim if @holds(s) { @reads(result, @text_of(s).trim_start()) }
 
   (from, to) = @trimmed_range(s)
-  proof strand.trims_to(@text_of(s), from, to)
   if from == to { Strand.empty() } else { @slice(s, from, s.size()) }
 }
 
@@ -374,7 +365,6 @@ pub inline fn Store.trim_end(self, s: Strand) -> Strand {
   claim if @holds(s) { @reads(result, @text_of(s).trim_end()) }
 
   (_from, to) = @trimmed_range(s)
-  proof strand.trims_to(@text_of(s), _from, to)
   @slice(s, 0, to)
 }
 
@@ -416,7 +406,6 @@ inline fn Store.join_inline(edit self, a: Strand, b: Strand) -> Strand {
   a.write(edit @buffer.bytes()[start..start + 16])
   b.write(edit @buffer.bytes()[start + a.size()..start + a.size() + 16])
   @buffer.bytes().truncate(start + size)
-  prove @buffer.bytes()[start..] == a.inline_text() + b.inline_text()
   proof strand.joined_prefix_is_right(a, b, a.inline_text(), b.inline_text())
   @last_text(strand.joined_prefix(a, b), size)
 }
@@ -442,13 +431,9 @@ fn Store.join_long(edit self, a: Strand, b: Strand) -> Strand {
   if b.is_empty() { return a }
 
   if a.is_inline() or @start_of(a) + a.size() != @buffer.bytes().size { @append(a) }
-  prove a.size() <= @buffer.bytes().size
-    and @buffer.bytes()[@buffer.bytes().size - a.size()..] == a_text
-  proof keeps_text(old self, self, b)
   @append(b)
   size = a.size() + b.size()
   proof if (old self).holds(a) and (old self).holds(b) {
-    prove @buffer.bytes()[@buffer.bytes().size - size..] == a_text + b_text
     strand.joined_prefix_is_right(a, b, a_text, b_text)
   }
 

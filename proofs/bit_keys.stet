@@ -131,17 +131,8 @@ proof fn run_extends_keys(
   spec y_run = (y >> (start - below)) & mask
   claim keys_agree(x_key | x_run, y_key | y_run, x ^ y, bits_below(left, start), below)
 
-  run_fits(x, start - below, width, below)
-  run_fits(y, start - below, width, below)
   if x_key == y_key { run_decides(x, y, left, start, width, below) }
   joins_keys(x_key, y_key, x_run, y_run, below + width, below)
-}
-
-proof fn run_fits(x: u64, shift: Shift, width: KeyBits, below: Int) {
-  require 0 <= below <= 32 - width
-
-  spec run = (x >> shift) & run_mask(width, below, 32)
-  claim run >> (below + width) == 0 and bits_below(run, below) == 0
 }
 
 proof fn run_decides(x: u64, y: u64, left: u64, start: Shift, width: KeyBits, below: Int) {
@@ -163,11 +154,9 @@ spec fn run_of(word: u64, start: Shift, width: KeyBits) -> u64 { bits_below(word
 
 proof fn top_bits_decide(x: u64, y: u64, left: u64, start: Shift, width: KeyBits) {
   require start + width == left.bit_width(), x <= y, ((x ^ y) & ~left) == 0
-  claim run_of(x, start, width) <= run_of(y, start, width) by { cases start }
+  claim run_of(x, start, width) <= run_of(y, start, width)
   claim if run_of(x, start, width) == run_of(y, start, width) {
     ((x ^ y) & ~bits_below(left, start)) == 0
-  } by {
-    cases start
   }
 }
 
@@ -183,17 +172,17 @@ proof fn run_is_shifted(word: u64, start: Shift, width: KeyBits, below: Shift) {
 
 proof fn shifts_add(word: u64, first: Shift, second: Shift) {
   require first + second < 64
-  claim (word >> first) >> second == word >> (first + second) by { cases second }
+  claim (word >> first) >> second == word >> (first + second)
 }
 
 proof fn mask_takes_run(word: u64, width: KeyBits, below: Shift) {
   require below + width <= 32
-  claim word & run_mask(width, below, 32) == run_of(word, below, width) <<% below by { cases width }
+  claim word & run_mask(width, below, 32) == run_of(word, below, width) <<% below
 }
 
 proof fn shift_keeps_order(x: u64, y: u64, width: KeyBits, below: Shift) {
   require x >> width == 0, y >> width == 0, below + width <= 32
-  claim if x < y { x <<% below < y <<% below } by { cases below }
+  claim if x < y { x <<% below < y <<% below }
 }
 
 proof fn joins_keys(x_key: u64, y_key: u64, x_run: u64, y_run: u64, free: Shift, below: Shift) {

@@ -37,8 +37,6 @@ proof fn one_more_tray<T: Plain>(stripes: [Stripe<T>], i: Int, bucket: Bucket) {
     in_trays(stripes[..i + 1], bucket),
     in_trays(stripes[..i], bucket) + stripes[i].tray(bucket),
   )
-
-  prove identical(stripes[..i + 1][..i], stripes[..i])
 }
 
 // Whether a stripe's blocks and trays have all that was in `unread`, bucket by bucket.
@@ -72,16 +70,6 @@ proof fn picks_one_more<T: Words + Plain>(splitter: Splitter, items: [T], at: In
     splitter.pick(items[..at], bucket)
       + if splitter.bucket(items[at]) == bucket { [items[at]] } else { [] },
   )
-
-  prove identical(items[..at + 1], items[..at] + [items[at]])
-}
-
-proof fn same_blocks<T: Exact>(a: [T], b: [T], labels: [Int], bucket: Int) {
-  require every place in 0..labels.size { identical(block(a, place), block(b, place)) }
-  claim identical(in_blocks(a, labels, bucket), in_blocks(b, labels, bucket))
-  decreases labels.size
-
-  if labels.size > 0 { same_blocks(a, b, labels[..labels.size - 1], bucket) }
 }
 
 proof fn adds_block<T: Exact>(items: [T], before: [T], labels: [Int], label: Int) {
@@ -92,9 +80,6 @@ proof fn adds_block<T: Exact>(items: [T], before: [T], labels: [Int], label: Int
       in_blocks(before, labels, bucket)
         + if bucket == label { block(items, labels.size) } else { [] },
     )
-  } by {
-    same_blocks(items, before, labels, bucket)
-    prove (labels + [label])[..labels.size] == labels
   }
 }
 
@@ -150,10 +135,6 @@ proof fn blocks_of_next_stripe<T: Exact>(
   if more.size > 0 {
     last = more.size - 1
     blocks_of_next_stripe(items, labels, more[..last], stripe, bucket)
-    prove (labels + more)[..labels.size + last] == labels + more[..last]
-    prove identical(block(items, labels.size + last), block(stripe, last))
-  } else {
-    prove labels + more == labels
   }
 }
 
@@ -164,9 +145,6 @@ proof fn skips_unlabeled<T: Exact>(items: [T], labels: [Int], more: [Int], bucke
 
   if more.size > 0 {
     skips_unlabeled(items, labels, more[..more.size - 1], bucket)
-    prove (labels + more)[..labels.size + more.size - 1] == labels + more[..more.size - 1]
-  } else {
-    prove labels + more == labels
   }
 }
 
@@ -248,8 +226,6 @@ proof fn picks_from_both<T: Words + Plain>(
     splitter.pick(items[..to], bucket),
     splitter.pick(items[..from], bucket) + splitter.pick(items[from..to], bucket),
   )
-
-  prove identical(items[..to], items[..from] + items[from..to])
 }
 
 proof fn interleaves<T: Exact>(a: [T], b: [T], both: [T], c: [T], d: [T]) {
@@ -269,10 +245,7 @@ internal proof fn picks_next_bucket<T: Words + Plain>(splitter: Splitter, items:
   )
   decreases items.size
 
-  if items.size > 0 {
-    picks_next_bucket(splitter, items[..items.size - 1], bucket)
-    prove identical(items, items[..items.size - 1] + [items[items.size - 1]])
-  }
+  if items.size > 0 { picks_next_bucket(splitter, items[..items.size - 1], bucket) }
 }
 
 internal proof fn all_are_below<T: Words + Plain>(items: [T], splitter: Splitter) {
@@ -337,22 +310,10 @@ proof fn bounds_fit<T: Words + Plain>(
 
   decreases done
 
-  if done == 0 {
-    all_are_below(unread, splitter)
-  } else {
+  if done > 0 {
     bucket = done - 1
     bounds_fit(bounds, block_counts, stripes, labels, items, unread, splitter, bucket)
     picks_next_bucket(splitter, unread, bucket)
-    permutation_size(
-      in_blocks(items, labels, bucket) + in_trays(stripes, bucket),
-      splitter.pick(unread, bucket),
-    )
-    permutation_size(
-      splitter.pick_below(unread, bucket) + splitter.pick(unread, bucket),
-      splitter.pick_below(unread, done),
-    )
-    prove bounds[done] == bounds[bucket] + splitter.pick(unread, bucket).size
-    prove bounds[bucket] + block_size * labels.count_of(bucket) <= bounds[done]
   }
 }
 
@@ -372,20 +333,12 @@ proof fn targets_differ(labels: [Int], bounds: [Int], first: Int, second: Int) {
     labels[second] != unset
   claim target(labels, bounds, first) != target(labels, bounds, second)
 
-  unfold target(labels, bounds, first)
-  unfold target(labels, bounds, second)
-  counts_itself(labels, first, labels.size)
   counts_itself(labels, second, labels.size)
-  counts_itself(labels, first, second)
-  (low, high) = (min(labels[first], labels[second]), max(labels[first], labels[second]))
-  prove low == high or bounds[low] / block_size + labels.count_of(low) <= bounds[high] / block_size
 }
 
 proof fn counts_itself(labels: [Int], place: Int, end: Int) {
   require 0 <= place < end <= labels.size
   claim labels[..place].count_of(labels[place]) < labels[..end].count_of(labels[place])
-
-  prove labels[..end] == labels[..place] + [labels[place]] + labels[place + 1..end]
 }
 
 // Whether each block before `done` is the source for its target.
@@ -451,17 +404,6 @@ proof fn blocks_are_together<T: Exact>(
 
   if done > 0 {
     blocks_are_together(items, unmoved, labels, bounds, bucket, done - 1)
-    prove labels[..done][..done - 1] == labels[..done - 1]
-    count_of_last(labels[..done], bucket)
-    if labels[done - 1] == bucket {
-      unfold target(labels, bounds, done - 1)
-      prove identical(block(items, end - 1), block(unmoved, done - 1))
-        and block(items, end - 1).size == block_size
-      prove identical(
-        items[first * block_size..end * block_size],
-        items[first * block_size..(end - 1) * block_size] + block(items, end - 1),
-      )
-    }
   }
 }
 
@@ -483,6 +425,4 @@ proof fn becomes_ready<T: Words + Plain>(
   require is_permutation(blocks + in_trays(split.stripes, bucket), own)
 
   claim split.is_ready(bucket, items, own)
-
-  prove identical(items[from..from + own.size][..kept], items[from..from + kept])
 }

@@ -20,15 +20,6 @@ pub spec fn slot(digits: [Int], i: Int) -> Int {
   next_slot(digits, i, digits[i])
 }
 
-pub proof fn slots_adjoin(digits: [Int], digit: Int) {
-  claim first_slot(digits, digit + 1) == first_slot(digits, digit) + digits.count_of(digit)
-}
-
-proof fn first_slots_rise(digits: [Int], low: Int, high: Int) {
-  require low <= high
-  claim 0 <= first_slot(digits, low) <= first_slot(digits, high) <= digits.size
-}
-
 // Taking an item's slot moves on the next slot for its digit alone.
 pub proof fn takes_slot(digits: [Int], i: Int) {
   require 0 <= i < digits.size
@@ -40,11 +31,6 @@ pub proof fn takes_slot(digits: [Int], i: Int) {
   claim every digit: Int {
     next_slot(digits, i + 1, digit) == next_slot(digits, i, digit) + Int(digit == digits[i])
   }
-
-  unfold slot(digits, i)
-  slots_adjoin(digits, digits[i])
-  prove digits == digits[..i] + [digits[i]] + digits[i + 1..]
-  prove digits[..i + 1] == digits[..i] + [digits[i]]
 }
 
 // Whether item `i` belongs before item `j`.
@@ -59,10 +45,7 @@ proof fn slots_are_in_order(digits: [Int], i: Int, j: Int) {
   claim slot(digits, i) < slot(digits, j)
 
   takes_slot(digits, i)
-  takes_slot(digits, j)
-  if digits[i] < digits[j] {
-    first_slots_rise(digits, digits[i] + 1, digits[j])
-  } else {
+  if digits[i] == digits[j] {
     prove digits[..j] == digits[..i] + [digits[i]] + digits[i + 1..j]
   }
 }
@@ -114,11 +97,6 @@ pub proof fn sorts_stably(digits: [Int]) {
 
   slots_are_a_shuffle(digits)
   shuffles.has_every_index(slots(digits))
-  prove every at in 0..digits.size {
-    0 <= from[at] < digits.size and slot(digits, from[at]) == at
-  } by {
-    prove slots(digits).has(at)
-  }
 
   prove every later in 0..digits.size {
     every at in 0..later { goes_before(digits, from[at], from[later]) }

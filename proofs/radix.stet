@@ -30,12 +30,6 @@ spec fn fits<T: Words + Plain, runs>(key: BitKey<runs>, items: [T]) -> Bool {
   }
 }
 
-proof fn within_more(a: U128, b: U128, bits: U128, more: U128) {
-  claim if differ_within(a, b, bits) or differ_within(a, b, more) {
-    differ_within(a, b, U128 { high: bits.high | more.high, low: bits.low | more.low })
-  }
-}
-
 proof fn both_near(a: U128, b: U128, first: U128, differing: U128) {
   require differ_within(a, first, differing), differ_within(b, first, differing)
   claim differ_within(a, b, differing)
@@ -51,31 +45,23 @@ proof fn key_fits_items<T: Words + Plain, runs>(
     every item in items { differ_within(item.words(), first, differing) }
   claim fits(key, items)
 
-  unfold fits(key, items)
   prove every a in items {
     every b in items {
       if value(a) <= value(b) { key_of(key, a) <= key_of(key, b) }
     }
   } by {
     both_near(a.words(), b.words(), first, differing)
-    prove bit_keys.are_in_order(a.words(), b.words(), differing)
   }
 }
 
 proof fn key_still_fits<T: Words + Plain, runs>(key: BitKey<runs>, items: [T], before: [T]) {
   require fits(key, before), is_permutation(items, before)
   claim fits(key, items)
-
-  unfold fits(key, items)
-  unfold fits(key, before)
-  permutation_has_same_items(items, before)
 }
 
 proof fn keys_give_order<T: Words + Plain, runs>(key: BitKey<runs>, items: [T], i: Int, j: Int) {
   require fits(key, items), 0 <= i < items.size, 0 <= j < items.size
   claim if value(items[i]) <= value(items[j]) { key_of(key, items[i]) <= key_of(key, items[j]) }
-
-  unfold fits(key, items)
 }
 
 proof fn passes_only_ties<T: Words + Plain>(
@@ -91,8 +77,6 @@ proof fn passes_only_ties<T: Words + Plain>(
   claim is_sorted_by(key, items) and key_of(key, items[to]) == key_of(key, items[from])
 
   keys_give_order(key, before, from, to)
-  prove every i in to..from + 1 { key_of(key, before[i]) == key_of(key, before[from]) }
-  prove every i in 0..items.size { key_of(key, items[i]) == key_of(key, before[i]) }
 }
 
 // Sorting all the items that have one key makes the sorted part reach their end.
@@ -114,18 +98,6 @@ proof fn sorts_ties<T: Words + Plain>(
   claim is_permutation(items, before) and is_sorted(items[..end]) and is_sorted_by(key, items)
 
   shuffles.reorders_part(items, before, start, end)
-  key_still_fits(key, items, before)
-  prove every i in 0..items.size { key_of(key, items[i]) == key_of(key, before[i]) }
-  prove every j in 0..end {
-    every i in 0..j { value(items[i]) <= value(items[j]) }
-  } by {
-    keys_give_order(key, items, j, i)
-    if i >= start {
-      prove value(items[start..end][i - start]) <= value(items[start..end][j - start])
-    }
-
-    if j < start { prove value(before[..start][i]) <= value(before[..start][j]) }
-  }
 }
 
 spec fn has_counts(counts: [u16], digits: [Int]) -> Bool {
@@ -152,11 +124,6 @@ proof fn same_counts(counts: [u16], digits: [Int], sources: [Int]) {
   claim has_counts(counts, reordered(digits, sources))
 
   shuffles.gathers_all(reordered(digits, sources), digits, sources)
-  prove every digit in 0..counts.size {
-    reordered(digits, sources).count_of(digit) == digits.count_of(digit)
-  } by {
-    permutation_count_of(reordered(digits, sources), digits, digit)
-  }
 }
 
 // For each position after both passes, the item that's there.
@@ -199,21 +166,6 @@ proof fn two_passes_sort<T: Exact>(items: [T], before: [T], lows: [Int], highs: 
       and identical(items[i], before[from[i]])
   }
 
-  prove every j in 0..items.size {
-    every i in 0..j {
-      from[i] != from[j]
-        and (highs[from[i]] < highs[from[j]]
-          or (highs[from[i]] == highs[from[j]] and lows[from[i]] <= lows[from[j]]))
-    }
-  } by {
-    prove counting.goes_before(digits, by_high[i], by_high[j])
-    if by_high[i] < by_high[j] {
-      prove counting.goes_before(lows, from[i], from[j])
-    } else {
-      prove counting.goes_before(lows, from[j], from[i])
-    }
-  }
-
   shuffles.gathers_all(items, before, from)
 }
 
@@ -249,10 +201,6 @@ proof fn buckets_keep_order<T: Words + Plain>(splitter: Splitter, items: [T]) {
     is_rising(splitter.bucket_of),
     splitter.bucket_of.size == 1 << splitter.key.bits
   claim splits_in_order(splitter, items)
-
-  unfold fits(splitter.key, items)
-  unfold splits_in_order(splitter, items)
-  prove every a in items { key_of(splitter.key, a) < splitter.bucket_of.size }
 }
 
 // A sorted bucket can follow the sorted buckets before it.
@@ -269,16 +217,7 @@ proof fn adds_bucket<T: Words + Plain>(
   claim is_sorted(done + part) and is_permutation(done + part, splitter.pick_below(all, bucket + 1))
 
   buckets.picks_next_bucket(splitter, all, bucket)
-  unfold splits_in_order(splitter, all)
   prove every a in done {
     splitter.bucket(a) < bucket and any x in all { identical(a, x) }
-  }
-
-  prove every b in part {
-    splitter.bucket(b) == bucket and any x in all { identical(b, x) }
-  }
-
-  prove every a in done {
-    every b in part { value(a) < value(b) }
   }
 }

@@ -26,12 +26,7 @@ pub proof fn gathers_all<T: Exact>(items: [T], original: [T], sources: [Int]) {
       is_there_once(sources, index)
     }
 
-    prove every index in 0..items.size { indexes.count_of(index) == 1 } by {
-      is_there_once(indexes, index)
-    }
-
-    prove is_permutation(sources, indexes) by { unfold is_permutation(sources, indexes) }
-    permutation_map(sources, indexes, i => original.get(i) else original[0])
+    prove is_permutation(sources, indexes)
     prove identical(items, sources.map(i => original.get(i) else original[0]))
     prove identical(original, indexes.map(i => original.get(i) else original[0]))
   }
@@ -42,23 +37,6 @@ proof fn is_there_once(indexes: [Int], index: Int) {
   claim indexes.count_of(index) == 1
 
   has_every_index(indexes)
-  count_of_positive(indexes, index)
-  is_there_once_at_most(indexes, index)
-}
-
-proof fn is_there_once_at_most(indexes: [Int], index: Int) {
-  require every j in 0..indexes.size {
-    every i in 0..j { indexes[i] != indexes[j] }
-  }
-
-  claim indexes.count_of(index) <= 1
-  decreases indexes.size
-
-  if indexes.size > 0 {
-    is_there_once_at_most(indexes[..indexes.size - 1], index)
-    count_of_last(indexes, index)
-    count_of_positive(indexes[..indexes.size - 1], index)
-  }
 }
 
 // Reordering a part of a list only reorders the list.
@@ -69,15 +47,5 @@ pub proof fn reorders_part<T: Exact>(after: [T], before: [T], from: Int, to: Int
   claim is_permutation(after, before)
   claim every i in from..to {
     any j in from..to { identical(after[i], before[j]) }
-  }
-
-  prove identical(after, before[..from] + after[from..to] + before[to..])
-  prove identical(before, before[..from] + before[from..to] + before[to..])
-
-  permutation_has_same_items(after[from..to], before[from..to])
-  prove every i in from..to {
-    any j in from..to { identical(after[i], before[j]) }
-  } by {
-    prove identical(after[i], after[from..to][i - from])
   }
 }

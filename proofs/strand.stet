@@ -17,8 +17,6 @@ internal proof fn starts_with_text(s: Strand, text: [u8]) {
   claim every i in 0..4 {
     s.byte(i) == if i < text.size { text[i] } else { 0 }
   }
-
-  prefix_has_bytes(s)
 }
 
 // An inline text has just one form, and equal long ones have the same size and prefix.
@@ -41,13 +39,8 @@ internal proof fn words_give_order(a: Strand, b: Strand, a_text: [u8], b_text: [
   require a.stands_for(a_text), b.stands_for(b_text)
   claim if words_decide(a, b) { words_less(a, b) == (a_text < b_text) }
 
-  same_text(a, b, a_text, b_text)
   if words_decide(a, b) {
-    if words_less(a, b) {
-      lesser_words(a, b, a_text, b_text)
-    } else if a != b {
-      lesser_words(b, a, b_text, a_text)
-    }
+    if not words_less(a, b) and a != b { lesser_words(b, a, b_text, a_text) }
   }
 }
 
@@ -55,11 +48,8 @@ proof fn lesser_words(a: Strand, b: Strand, a_text: [u8], b_text: [u8]) {
   require a.stands_for(a_text), b.stands_for(b_text), words_decide(a, b), words_less(a, b)
   claim a_text < b_text
 
-  starts_with_text(a, a_text)
   starts_with_text(b, b_text)
   prefix_has_bytes(a)
-  prefix_has_bytes(b)
-  prove in_byte_order(a, b)
   prove every i in 0..12 {
     if i < b.size()
         and i <= a.size()
@@ -68,18 +58,8 @@ proof fn lesser_words(a: Strand, b: Strand, a_text: [u8], b_text: [u8]) {
       a_text < b_text
     }
   } by {
-    prove i < 4 or (a.is_inline() and b.is_inline())
-    prove a_text[..i] == b_text[..i]
     less_past(a_text, b_text, i)
   }
-}
-
-// The range is the one that std's functions leave.
-internal proof fn trims_to(text: [u8], from: Int, to: Int) {
-  require is_trimmed_range(text, from, to)
-  claim text.trim() == text[from..to]
-  claim text.trim_end() == text[..to]
-  claim text.trim_start() == if from == to { [] } else { text[from..] }
 }
 
 // Dropping some whitespace first doesn't change what `trim` gives.
@@ -88,17 +68,13 @@ proof fn trim_ignores_margins(text: [u8], from: Int, to: Int) {
   claim text[from..to].trim() == text.trim()
   decreases to - from
 
-  if from == to {
-    trims_to(text, 0, 0)
-  } else if text[from].is_space() {
+  if from == to { return }
+  if text[from].is_space() {
     trim_ignores_margins(text, from + 1, to)
     trim_ignores_margins(text[from..to], 1, to - from)
   } else if text[to - 1].is_space() {
     trim_ignores_margins(text, from, to - 1)
     trim_ignores_margins(text[from..to], 0, to - from - 1)
-  } else {
-    trims_to(text, from, to)
-    trims_to(text[from..to], 0, to - from)
   }
 }
 
@@ -109,7 +85,6 @@ internal proof fn joined_prefix_is_right(a: Strand, b: Strand, a_text: [u8], b_t
   starts_with_text(a, a_text)
   starts_with_text(b, b_text)
   prefix_has_bytes(a)
-  prefix_has_bytes(b)
   cases min(a.size(), 4)
 }
 

@@ -14,14 +14,6 @@ spec fn rank(bits: [u64], at: Int) -> Int {
   if at <= 0 { 0 } else { rank(bits, at - 1) + Int(is_set(bits, at - 1)) }
 }
 
-proof fn same_rank(a: [u64], b: [u64], at: Int) {
-  require every p in 0..at { is_set(a, p) == is_set(b, p) }
-  claim rank(a, at) == rank(b, at)
-  decreases at
-
-  if at > 0 { same_rank(a, b, at - 1) }
-}
-
 proof fn rank_in_block(bits: [u64], block: Int, count: Int) {
   require 0 <= block < bits.size, 0 <= count <= block_size
   claim rank(bits, block * block_size + count)
@@ -37,9 +29,7 @@ proof fn rank_in_block(bits: [u64], block: Int, count: Int) {
 proof fn one_more_bit(word: u64, k: Int) {
   require 0 <= k < 64
   claim (word & low_bits(k + 1)).count_ones()
-      == (word & low_bits(k)).count_ones() + Int(has_bit(word, k)) by {
-    cases k
-  }
+    == (word & low_bits(k)).count_ones() + Int(has_bit(word, k))
 }
 
 proof fn rank_grows(bits: [u64], from: Int, to: Int) {
@@ -95,10 +85,7 @@ proof fn run_slides(live: [u64], before: [u8], earlier: [u8], now: [u8], from: I
 
   claim has_slid(live, before, now, to, kept + to - from)
 
-  rank_of_run(live, from, to, 1)
-  prove every at in from..to { rank(live, at) == kept + at - from } by {
-    rank_of_run(live, from, at, 1)
-  }
+  prove every at in from..to { rank(live, at) == kept + at - from }
 }
 
 // Whether these are a word's edges from bit `from` on, if the bit before that has this value.
@@ -134,9 +121,6 @@ proof fn lowest_bit(word: u64) {
 proof fn no_more_edges(word: u64, from: Int, value: u64) {
   require 0 <= from <= 64, are_edges(0, word, from, value)
   claim every k in from..64 { has_bit(word, k) == (value == 1) }
-
-  zero_has_no_bits()
-  prove every k in from..64 { has_bit(word, k) == (value == 1) }
 }
 
 // If a range loses no bytes, they all move together.
@@ -149,18 +133,8 @@ internal proof fn range_moves(moves: Moves, before: [u8], after: [u8], start: In
   claim new_start + size <= after.size
     and after[new_start..new_start + size] == before[start..start + size]
 
-  rank_grows(moves.live, start + size, before.size)
   prove every i in 0..size { after[new_start + i] == before[start + i] } by {
     rank_grows(moves.live, start, start + i)
     rank_grows(moves.live, start + i + 1, start + size)
-    prove is_set(moves.live, start + i) and rank(moves.live, start + i) == new_start + i
   }
-}
-
-// A range whose bytes all survive loses none.
-internal proof fn range_survives(moves: Moves, start: Int, end: Int) {
-  require 0 <= start <= end, every at in start..end { moves.keeps(at) }
-  claim moves.kept_before(end) == moves.kept_before(start) + end - start
-
-  rank_of_run(moves.live, start, end, 1)
 }

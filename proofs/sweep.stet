@@ -13,11 +13,6 @@ spec fn Store.has_moved(self, s: Strand, moved: Strand, packed: [u8]) -> Bool {
     and packed[start..start + s.size()] == @text_of(s)
 }
 
-proof fn stays_moved(store: Store, s: Strand, moved: Strand, earlier: [u8], packed: [u8]) {
-  require store.has_moved(s, moved, earlier), earlier.is_prefix_of(packed)
-  claim store.has_moved(s, moved, packed)
-}
-
 // The new buffer so far, given the text that the buffer started with.
 spec fn Run.packed(self, buffer: [u8], text: [u8]) -> [u8] {
   if @end <= text.size and buffer.size == text.size {
@@ -110,6 +105,4 @@ proof fn sorted_places(store: Store, strands: [Strand], places: [Place], unsorte
   }
 
   finds_all_places(store, strands, strands.size)
-  permutation_distinct(places, unsorted, place => place.position)
-  permutation_has_same_items(places, unsorted)
 }

@@ -40,8 +40,6 @@ proof fn prefixes_cut(store: Store, strands: [Strand], at: Int) {
     every j in at..strands.size { store.text_of(strands[i]) <= store.text_of(strands[j]) }
   } by {
     prefixes_rise(strands[i], strands[at - 1])
-    prefixes_rise(strands[at - 1], strands[at])
-    prefixes_rise(strands[at], strands[j])
     words_agree_with_text(store, strands[i], strands[j])
   }
 }
@@ -67,18 +65,6 @@ proof fn adds_sorted_group(
   claim if store.is_cut(all[..to], from) and store.is_sorted(done) and store.is_sorted(group) {
     store.is_sorted(done + group)
   }
-
-  prove all[..to] == all[..from] + all[from..to]
-
-  if store.is_cut(all[..to], from) {
-    prove every a in all[..from] {
-      every b in all[from..to] { store.text_of(a) <= store.text_of(b) }
-    }
-
-    prove every a in done {
-      every b in group { store.text_of(a) <= store.text_of(b) }
-    }
-  }
 }
 
 proof fn adds_sorted_part(
@@ -94,11 +80,7 @@ proof fn adds_sorted_part(
   claim store.has_sorted(done + part, all[..to])
 
   adds_sorted_group(store, done, part, all, from, to)
-  if store.holds_all(all[..to]) {
-    prove all[..to] == all[..from] + all[from..to]
-    prove store.holds_all(all[..from]) and store.holds_all(all[from..to])
-    prefixes_cut(store, all[..to], from)
-  }
+  if store.holds_all(all[..to]) { prefixes_cut(store, all[..to], from) }
 }
 
 // Inline strands that tie with no long one are already where they belong.
@@ -113,7 +95,6 @@ proof fn adds_short_ones(store: Store, strands: [Strand], all: [Strand], from: I
 
   short_ones_are_sorted(store, all[from..to])
   adds_sorted_part(store, strands[..from], all[from..to], all, from, to)
-  prove strands[..to] == strands[..from] + all[from..to]
 }
 
 // Whether the first `shorts` strands are inline, and the rest before `end` are long.
@@ -175,25 +156,7 @@ proof fn merges_last(
     are_sorted,
   )
 
-  last = side[count - 1]
-  prove side[..count] == side[..count - 1] + [last]
   prove is_permutation(side[..count] + other[..others] + merged, all)
-  if are_sorted {
-    prove store.is_sorted(side[..count])
-      and store.is_sorted(other[..others])
-      and store.is_sorted(merged)
-    prove every i in 0..count { store.text_of(side[i]) <= store.text_of(last) } by {
-      prove side[..count][i] == side[i] and side[..count][count - 1] == last
-    }
-
-    prove every i in 0..others { store.text_of(other[i]) <= store.text_of(last) } by {
-      prove other[..others][i] == other[i] and other[..others][others - 1] == other[others - 1]
-    }
-
-    prove every s in merged { store.text_of(last) <= store.text_of(s) } by {
-      prove merged.size == 0 or store.text_of(side[..count][count - 1]) <= store.text_of(merged[0])
-    }
-  }
 }
 
 proof fn merge_ends(
@@ -234,8 +197,6 @@ spec fn Store.all_share(self, strands: [Strand], size: Int) -> Bool {
 proof fn still_share(store: Store, strands: [Strand], before: [Strand], size: Int) {
   require is_permutation(strands, before), store.all_share(before, size), store.holds_all(before)
   claim store.all_share(strands, size) and store.holds_all(strands)
-
-  permutation_has_same_items(strands, before)
 }
 
 proof fn prefix_is_shared(store: Store, strands: [Strand], prefix: u32) {
@@ -244,12 +205,6 @@ proof fn prefix_is_shared(store: Store, strands: [Strand], prefix: u32) {
   }
 
   claim store.all_share(strands, 4)
-
-  prove every a in strands {
-    every b in strands { share(store.text_of(a), store.text_of(b), 4) }
-  } by {
-    prove store.text_of(a).load_be32(0) == store.text_of(b).load_be32(0)
-  }
 }
 
 spec fn padded_byte(text: [u8], at: Int) -> u8 { text.get(at) else 0 }
@@ -272,18 +227,6 @@ spec fn Store.are_excerpts(self, excerpts: [Excerpt], strands: [Strand], from: I
     and every i in 0..strands.size { excerpts[i].is_from(@text_of(strands[i]), from) }
 }
 
-proof fn positions_are_shuffled(excerpts: [Excerpt], unsorted: [Excerpt]) {
-  require is_permutation(excerpts, unsorted),
-    every i in 0..unsorted.size { unsorted[i].position() == i }
-  claim shuffles.is_shuffle(excerpts.map(excerpt => excerpt.position()))
-  claim every excerpt in excerpts {
-    0 <= excerpt.position() < unsorted.size and excerpt == unsorted[excerpt.position()]
-  }
-
-  permutation_has_same_items(excerpts, unsorted)
-  permutation_distinct(excerpts, unsorted, excerpt => excerpt.position())
-}
-
 // Returns the first byte in which two words differ, or 8.
 spec fn first_difference(a: u64, b: u64) -> Int {
   opaque
@@ -303,17 +246,9 @@ proof fn excerpts_give_order(a: Excerpt, b: Excerpt, a_text: [u8], b_text: [u8],
     radix.value(a) <= radix.value(b)
   claim if a.ties_with(b) { share(a_text, b_text, from + 8) } else { a_text <= b_text }
 
-  prove a.bytes < b.bytes or (a.bytes == b.bytes and a.count() <= b.count())
-
   same = first_difference(a.bytes, b.bytes)
-  prove every at in from..from + same { padded_byte(a_text, at) == padded_byte(b_text, at) } by {
-    prove lanes.lane(a.bytes, at - from) == lanes.lane(b.bytes, at - from)
-  }
 
-  prove same == 8 or lanes.lane(a.bytes, same) < lanes.lane(b.bytes, same)
   end = min(from + same, min(a_text.size, b_text.size))
-  prove share(a_text, b_text, end)
-  prove a_text[..end] == b_text[..end]
   less_past(a_text, b_text, end)
 }
 
@@ -338,7 +273,6 @@ proof fn finds_group(
   prove every i in start..end {
     every j in end..strands.size { store.text_of(strands[i]) <= store.text_of(strands[j]) }
   } by {
-    ties_are_together(excerpts[i], excerpts[end], excerpts[j], store.text_of(strands[end]), shared)
     excerpts_give_order(
       excerpts[i],
       excerpts[j],
@@ -348,26 +282,5 @@ proof fn finds_group(
     )
   }
 
-  if end - start > 1 {
-    prove excerpts[start + 1].ties_with(excerpts[start])
-    prove every i in start..end {
-      every j in start..end {
-        share(store.text_of(strands[i]), store.text_of(strands[j]), shared + 8)
-      }
-    } by {
-      (low, high) = (min(i, j), max(i, j))
-      excerpts_give_order(
-        excerpts[low],
-        excerpts[high],
-        store.text_of(strands[low]),
-        store.text_of(strands[high]),
-        shared,
-      )
-    }
-  }
-}
-
-proof fn ties_are_together(first: Excerpt, middle: Excerpt, last: Excerpt, text: [u8], from: Int) {
-  require radix.value(first) <= radix.value(middle) <= radix.value(last), middle.is_from(text, from)
-  claim if first.ties_with(last) { middle.ties_with(first) }
+  if end - start > 1 { prove excerpts[start + 1].ties_with(excerpts[start]) }
 }

@@ -12,11 +12,7 @@ proof fn words_agree_with_text(store: Store, a: Strand, b: Strand) {
     }) and (if a_text == b_text { a == b or strand.are_alike_and_long(a, b) })
   }
 
-  if store.holds(a) and store.holds(b) {
-    strand.same_text(a, b, a_text, b_text)
-    strand.words_give_order(a, b, a_text, b_text)
-    strand.words_give_order(b, a, b_text, a_text)
-  }
+  if store.holds(a) and store.holds(b) { strand.words_give_order(a, b, a_text, b_text) }
 }
 
 // Against an inline strand, a long one's first twelve bytes settle the order.
@@ -35,14 +31,6 @@ proof fn twelve_bytes_decide(store: Store, short: Strand, long: Strand) {
 proof fn longer_text_order(long: [u8], short: [u8]) {
   require short.size <= 12 < long.size
   claim (long < short) == (long[..12] < short)
-
-  if long[..short.size] == short {
-    less_past(long, short, short.size)
-    less_past(long[..12], short, short.size)
-  } else {
-    less_before(long, short, short.size)
-    less_before(long[..12], short, short.size)
-  }
 }
 
 // A whole compaction by a walk, for a walk over a list. `compact_with` can't make this claim
@@ -56,8 +44,6 @@ fn compact_by_walk(edit store: Store, edit strands: [Strand]) {
     spec start = keeper
     spec unvisited = strands
     for at in 0..strands.size {
-      invariant identical(keeper.before, start.before)
-      invariant every i in at..strands.size { strands[i] == unvisited[i] }
       invariant if start.pass is :finding(_) {
         keeper.pass is :finding(_) and strands == unvisited
       } else {
