@@ -99,6 +99,7 @@ pub fn Store.add(edit self, bytes: [u8]) -> Strand fails TooLong {
   claim if bytes.size <= 12 { is_untouched() }
   claim if succeeds and bytes.size <= 12 { result.spells(bytes) and identical(self, old self) }
   claim if succeeds { @reads(result, bytes) }
+  claim if fails { identical(self, old self) }
 
   if bytes.size <= max_inline_size { return strand.pack(bytes) }
   if bytes.size > max_size { fail TooLong { size: bytes.size } }
@@ -383,7 +384,10 @@ pub inline fn Store.join(edit self, a: Strand, b: Strand) -> Strand fails TooLon
   claim fails == (a.size() + b.size() > max_size)
   claim if a.size() + b.size() <= 12 { is_untouched() }
   claim if succeeds { result.size() == a.size() + b.size() }
-  claim if fails or a.size() + b.size() <= 12 { identical(self, old self) }
+  claim if fails or a.size() + b.size() <= 12 or a.is_empty() or b.is_empty() {
+    identical(self, old self)
+  }
+
   claim if succeeds and (old self).holds(a) and (old self).holds(b) {
     @reads(result, (old self).text_of(a) + (old self).text_of(b))
   }
@@ -426,6 +430,7 @@ fn Store.join_long(edit self, a: Strand, b: Strand) -> Strand {
   spec b_text = (old self).text_of(b)
   claim @extends(old self) and result.size() == a.size() + b.size()
   claim if (old self).holds(a) and (old self).holds(b) { @reads(result, a_text + b_text) }
+  claim if a.is_empty() or b.is_empty() { identical(self, old self) }
 
   if a.is_empty() { return b }
   if b.is_empty() { return a }
@@ -446,6 +451,9 @@ pub inline fn Store.lower_ascii(edit self, s: Strand) -> Strand {
   claim if s.is_inline() { is_untouched() }
   claim result.size() == s.size()
   claim if (old self).holds(s) { @reads(result, (old self).text_of(s).lower_ascii()) }
+  claim if (old self).text_of(s).lower_ascii() == (old self).text_of(s) {
+    identical(self, old self)
+  }
 
   if s.is_inline() { strand.to_case(s, :lower) } else { @long_to_case(s, :lower) }
 }
@@ -456,6 +464,9 @@ pub inline fn Store.upper_ascii(edit self, s: Strand) -> Strand {
   claim if s.is_inline() { is_untouched() }
   claim result.size() == s.size()
   claim if (old self).holds(s) { @reads(result, (old self).text_of(s).upper_ascii()) }
+  claim if (old self).text_of(s).upper_ascii() == (old self).text_of(s) {
+    identical(self, old self)
+  }
 
   if s.is_inline() { strand.to_case(s, :upper) } else { @long_to_case(s, :upper) }
 }
@@ -466,6 +477,7 @@ inline fn Store.long_to_case(edit self, s: Strand, case: lanes.Case) -> Strand {
   spec text = (old self).text_of(s)
   claim @extends(old self) and result.size() == s.size()
   claim if (old self).holds(s) { @reads(result, lanes.in_case(text, case)) }
+  claim if lanes.in_case(text, case) == text { identical(self, old self) }
 
   if lanes.is_in_case(@stored(s), case) { return s }
   start = @buffer.bytes().size
