@@ -71,18 +71,27 @@ test/million.stet times each call beside a `List<u8>` for each label. There a mi
 - **Memory.** `sort` needs about an eighth of the list's size, and 32 bytes for each long strand in a large run with one prefix. `compact` needs 16 bytes for each long strand, and `compact_with` a quarter of the store's size. Both also make a copy of the text that survives.
 
 ## What's proved, and what's only tested
+The claims are about strands that the store holds, which `store.holds(s)` tells you. Every strand that a call gives you, from such strands, is proved to be held, and to stay so until a compaction leaves it out. The claims are at the top of each function in twowords.stet. proved.stet has those about several calls, and proofs/ has the lemmas.
+
 Proved:
-- Adding twelve bytes or fewer gives an inline strand with exactly those bytes, and leaves the store alone.
-- Every strand of twelve bytes or fewer is inline with its unused bytes zero, however it was made. Slices, joins and changes of case have the right size, and a short join leaves the store alone.
-- `less` gives byte order, zero bytes included, for two inline strands, and for any two whose first four bytes differ, as the strands record them. `equals` is right if either is inline.
-- `equals`, `less`, `compare` and `slice` never call the function that fetches text from the store for inline strands. Nor does `sort` start its step that's given the store, if all the strands are inline.
-- The masks that find whitespace and change case are right for every word. The shortcuts that `trim` takes before it uses them are only tested.
-- `add` and `join` fail exactly when the result would be too long.
+- **Text.** `bytes`, `with_bytes` and `text` give back what was added. Slicing, trimming, joining and changing case give what they would on plain bytes, and change no other strand's text. A long strand's prefix is always its first four bytes.
+- **Order.** `equals`, `less` and `compare` agree with byte order, zero bytes included, for strands of any size.
+- **Sorting.** `sort` gives the same strands in byte order, for a list of any size and on any number of cores. `sort_by` gives the same records in their keys' order. That's proved for records that are Ints, since the prover needs a type, and the code is the same for all.
+- **Short strings.** Any result of twelve bytes or fewer is inline, and the same short text is always the same two words. Reading, comparing, sorting, slicing, trimming or changing the case of inline strands never reads or writes the store's bytes. Nor does adding or joining twelve bytes or fewer. Your own closures aren't counted.
+- **`compact`** changes no survivor's text, and each byte that it keeps is part of a survivor.
+- **`compact_with`** gives each strand that's kept its old text, and never grows the store. That's proved of each call of `keep`, and of a whole walk over a list. It's up to your walk to reach every strand both times.
+- **Stale strands.** Both compactions make every other long strand stale, for good. `holds` is false for a stale strand, and `bytes` and `with_bytes` never return for one.
+- **Failures.** `add` and `join` fail exactly when the result would be too long, and then leave the store as it was.
+- **No panics** in adding, reading, comparing, slicing within range, trimming, joining or changing case.
 
 Only tested, against plain lists of bytes:
-- Comparing strands that tie on their prefix when one is long, whether `compare` says equal or greater, and the order that `sort` and `sort_by` give.
-- The text that slicing, trimming, joining and changing case give, and that they leave other strands alone.
-- Reading a strand's bytes or text back, and adding a long one.
-- That compacting changes no survivor's text and keeps nothing else, and that a stale strand is caught.
+- That the sorts and compactions finish without a panic. Their proofs are about calls that return.
+- That records which tie in `sort_by` stay in their order.
+- That `compact_with` keeps nothing but the survivors' text, and that the other calls that need a stale strand's text panic.
 
-Indexes, slice ranges and stale strands are checked at run time. slow/largest.stet tries a string of the largest size.
+Checked at run time:
+- Slice ranges, stale strands, and that a second walk keeps no text that the first let go.
+- That the radix sort needs at most 128 levels, and that a store's addresses fit in 63 bits.
+- The 58 guards that `stet add` reports, on indexes and sums. Most are in the sorts and compactions. It doesn't use the longer proofs, so it also counts those in trimming, which are proved never to fail.
+
+slow/largest.stet tries a string of the largest size.
