@@ -124,6 +124,14 @@ test "building up one string copies each piece once" {
   expect store.text(s) == "abc".repeat(200) and store.size() == 600
 }
 
+test "building up one string from long pieces, added as they come, stores each once" {
+  var store = Store.new(), s = Strand.empty()
+  line = "a line that's too long to be inline\n"
+  for _ in 0..20 { s = store.join(s, store.add(line)) }
+  expect store.text(s) == line.repeat(20)
+  expect store.size() == 20 * line.size
+}
+
 // The size is checked before any text is read, so the strand needn't have any.
 test "a join that's too long fails, and adds nothing" {
   var store = Store.new()
