@@ -45,6 +45,18 @@ pub fn joining_never_panics(edit store: Store, a: Strand, b: Strand) -> Strand f
   store.join(a, b)
 }
 
+// One step of building up a string. It stores the piece once, and leaves the string last in the
+// store for the next step, so any number of steps take no more room than their text.
+pub fn building_up_stores_each_piece_once(edit store: Store, s: Strand, piece: [u8]) -> Strand
+    fails TooLong {
+  require store.holds(s)
+  claim if succeeds and (old store).ends_with(s) {
+    store.ends_with(result) and store.size() == (old store).size() + piece.size
+  }
+
+  store.join(s, store.add(piece))
+}
+
 pub fn changing_case_never_panics(edit store: Store, s: Strand, is_lower: Bool) -> Strand {
   require store.holds(s)
   claim never panics

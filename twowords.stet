@@ -82,6 +82,11 @@ pub spec fn Store.reads(self, s: Strand, text: [u8]) -> Bool { @holds(s) and @te
 // Whether a strand is from before a compaction, and wasn't updated by it.
 pub spec fn Store.is_stale(self, s: Strand) -> Bool { not s.is_inline() and s.address() < @base }
 
+// Whether a strand's text is the last thing in the store.
+pub spec fn Store.ends_with(self, s: Strand) -> Bool {
+  not s.is_inline() and s.address() + s.size() == @base + @size()
+}
+
 // Whether this is an earlier store with text added at its end. `keeps_text` says what follows.
 pub spec fn Store.extends(self, earlier: Store) -> Bool {
   @base == earlier.base and earlier.buffer.bytes().is_prefix_of(@buffer.bytes())
@@ -99,6 +104,10 @@ pub fn Store.add(edit self, bytes: [u8]) -> Strand fails TooLong {
   claim if bytes.size <= 12 { is_untouched() }
   claim if succeeds and bytes.size <= 12 { result.spells(bytes) and identical(self, old self) }
   claim if succeeds { @reads(result, bytes) }
+  claim if succeeds and bytes.size > 12 {
+    @ends_with(result) and @size() == (old self).size() + bytes.size
+  }
+
   claim if fails { identical(self, old self) }
 
   if bytes.size <= max_inline_size { return strand.pack(bytes) }
@@ -392,6 +401,10 @@ pub inline fn Store.join(edit self, a: Strand, b: Strand) -> Strand fails TooLon
     @reads(result, (old self).text_of(a) + (old self).text_of(b))
   }
 
+  claim if succeeds and (old self).ends_with(a) {
+    @ends_with(result) and @size() == (old self).size() + b.size()
+  }
+
   size = a.size() + b.size()
   if size <= max_inline_size { return strand.join(a, b) }
   if size > max_size { fail TooLong { size } }
@@ -418,7 +431,7 @@ inline fn Store.join_inline(edit self, a: Strand, b: Strand) -> Strand {
 inline fn Store.last_text(self, prefix: u32, size: strand.LongSize) -> Strand {
   proved require size <= @buffer.bytes().size
   spec text = @buffer.bytes()[@buffer.bytes().size - size..]
-  claim result.size() == size
+  claim result.size() == size and @ends_with(result)
   claim if prefix == text.load_be32(0) { @reads(result, text) }
 
   strand.long(prefix, @base + (@buffer.bytes().size - size), size)
@@ -431,6 +444,9 @@ fn Store.join_long(edit self, a: Strand, b: Strand) -> Strand {
   claim @extends(old self) and result.size() == a.size() + b.size()
   claim if (old self).holds(a) and (old self).holds(b) { @reads(result, a_text + b_text) }
   claim if a.is_empty() or b.is_empty() { identical(self, old self) }
+  claim if (old self).ends_with(a) {
+    @ends_with(result) and @size() == (old self).size() + b.size()
+  }
 
   if a.is_empty() { return b }
   if b.is_empty() { return a }
