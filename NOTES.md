@@ -4,6 +4,7 @@
 - **Which strings survive compaction?** The spec doesn't say how the store finds out. Values are freely copied, so it can't track them. The caller hands over the ones to keep, and they're updated in place. Any other long string is then stale, even a copy of one that was kept.
 - **Bytes or characters?** The spec speaks of bytes and byte order, so a string is any bytes, and positions count bytes. A slice can cut a UTF-8 character in two.
 - **How is the length limited?** The spec gives no limit, but sixteen bytes have to hold the prefix, the length and the offset. The length gets 32 bits.
+- **Should a string have room to grow?** The spec doesn't say what a join may cost. A join copies all of its first strand if other text has been stored after it, so a loop that trims and appends 4,000 lines leaves about 180 MB in the store. README.md says how to avoid that. Leaving spare room after a joined string would cure it, but could double the memory of every long join.
 
 ## Rules that must always hold
 1. Strings compare and sort in ordinary byte order, even when they contain zero bytes.

@@ -33,7 +33,7 @@ demo/main.stet is a longer example.
 | `store.sort_by(edit records, r => r.name)` | Sorts records by a strand. Those that tie stay in their order. |
 | `store.slice(s, from, to)` | Takes constant time. A long result shares its text with `s`. |
 | `store.trim(s)`, `trim_start`, `trim_end` | Slice off spaces, tabs, line feeds, form feeds and carriage returns. |
-| `store.join(a, b)` | Joins two strands. If `a` is the last thing in the store, only `b` is copied. |
+| `store.join(a, b)` | Joins two strands. If `b` comes right after `a` in the store, nothing is copied. If `a` is the last thing there, only `b` is. |
 | `store.lower_ascii(s)`, `upper_ascii` | Change the case of A to Z, and leave all other bytes. |
 | `store.compact(edit strands)` | Drops the text that these strands don't use, and updates them in place. |
 | `store.compact_with(walk)` | The same, for strands that are spread through your data. |
@@ -68,6 +68,7 @@ test/million.stet times each call beside a `List<u8>` for each label. There a mi
 
 - **Cores.** `sort` and `compact` use all the cores for a list of tens of thousands of strands or more. On one core, the sorts above take a little over twice as long. The runtime for threads adds about 1 MB to a program.
 - **`less` is tuned for searching a large list.** It branches on strands that start alike, so that the processor can load the next step early. In a list that fits in the cache, that makes a search about 1.5 times slower than it could be. It also makes `sort_with` two or three times slower, so sort records with `store.sort_by`. That's still slow if they're long and share a prefix.
+- **Building up a string.** A loop of `s = store.join(s, store.add(piece))` stores each piece once. But a join copies all of `s` if anything other than its piece has been stored after `s`, and then 4,000 lines can take hundreds of megabytes. That happens if you trim or change the case of long pieces as you go, build two strings by turns, or add at the front. In those cases make all the pieces first, and then join them from left to right.
 - **Memory.** `sort` needs about an eighth of the list's size, and 32 bytes for each long strand in a large run with one prefix. `compact` needs 16 bytes for each long strand, and `compact_with` a quarter of the store's size. Both also make a copy of the text that survives.
 
 ## What's proved, and what's only tested
@@ -81,6 +82,7 @@ Proved:
 - **`compact`** changes no survivor's text, and each byte that it keeps is part of a survivor.
 - **`compact_with`** gives each strand that's kept its old text, and never grows the store. That's proved of each call of `keep`, and of a whole walk over a list. It's up to your walk to reach every strand both times.
 - **Stale strands.** Both compactions make every other long strand stale, for good. `holds` is false for a stale strand, and `bytes` and `with_bytes` never return for one.
+- **Building up a string.** If `s` is the last thing in the store, `store.join(s, store.add(piece))` stores only the piece, and its result is then the last thing.
 - **Failures.** `add` and `join` fail exactly when the result would be too long, and then leave the store as it was.
 - **No panics** in adding, reading, comparing, slicing within range, trimming, joining or changing case.
 

@@ -387,8 +387,9 @@ inline fn Store.trimmed_range(self, s: Strand) -> (Size, Size) {
   (left.size - left.trim_start().size, left.size)
 }
 
-// Returns the text of `a` followed by that of `b`. If `a` is the last thing in the store, only `b`
-// is copied, so building up one string takes linear time.
+// Returns the text of `a` followed by that of `b`. If `b` comes right after `a` in the store,
+// nothing is copied. If `a` is the last thing there, only `b` is. Otherwise both are. So building
+// up one string takes linear time, but only if nothing other than each `b` is stored meanwhile.
 pub inline fn Store.join(edit self, a: Strand, b: Strand) -> Strand fails TooLong {
   claim fails == (a.size() + b.size() > max_size)
   claim if a.size() + b.size() <= 12 { is_untouched() }
@@ -405,10 +406,19 @@ pub inline fn Store.join(edit self, a: Strand, b: Strand) -> Strand fails TooLon
     @ends_with(result) and @size() == (old self).size() + b.size()
   }
 
+  claim if succeeds and are_neighbors(a, b) {
+    identical(self, old self) and result.address() == a.address()
+  }
+
   size = a.size() + b.size()
   if size <= max_inline_size { return strand.join(a, b) }
   if size > max_size { fail TooLong { size } }
   if a.is_inline() & b.is_inline() { @join_inline(a, b) } else { @join_long(a, b) }
+}
+
+// Whether the text of `b` comes right after that of `a` in the store.
+spec fn are_neighbors(a: Strand, b: Strand) -> Bool {
+  not a.is_inline() and not b.is_inline() and a.address() + a.size() == b.address()
 }
 
 // Stores two inline strands whose text doesn't fit in one. Each is written whole, and the second
@@ -448,12 +458,26 @@ fn Store.join_long(edit self, a: Strand, b: Strand) -> Strand {
     @ends_with(result) and @size() == (old self).size() + b.size()
   }
 
+  claim if are_neighbors(a, b) {
+    identical(self, old self) and result.address() == a.address()
+  }
+
   if a.is_empty() { return b }
   if b.is_empty() { return a }
 
-  if a.is_inline() or @start_of(a) + a.size() != @buffer.bytes().size { @append(a) }
-  @append(b)
   size = a.size() + b.size()
+  if a.is_inline() {
+    @append(a)
+  } else {
+    end = @start_of(a) + a.size()
+    if not b.is_inline() and end == @start_of(b) {
+      return strand.long(a.prefix(), a.address(), size)
+    }
+
+    if end != @buffer.bytes().size { @append(a) }
+  }
+
+  @append(b)
   proof if (old self).holds(a) and (old self).holds(b) {
     strand.joined_prefix_is_right(a, b, a_text, b_text)
   }

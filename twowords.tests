@@ -113,6 +113,7 @@ test "cutting a string anywhere and joining the halves gives it back" {
       s = store.add(text)
       joined = store.join(store.slice(s, 0, at), store.slice(s, at, size))
       expect_text(store, joined, text)
+      if 12 < at < size - 12 { expect store.size() == size }
     }
   }
 }
@@ -356,7 +357,13 @@ test "a strand that was left out isn't mistaken for the text that takes its plac
     joining.join(stale, letter)
   })
 
-  _ = store.add("same prefix, new text")
+  // Nor is it the neighbor of the first new text, whose address follows on from its own.
+  fresh = store.add("same prefix, new text")
+  expect_panic(() => {
+    var joining = copy store
+    joining.join(stale, fresh)
+  })
+
   expect not store.holds(stale)
   expect_panic(() => store.slice(stale, 0, 5))
   expect_panic(() => store.trim(stale))
