@@ -96,4 +96,4 @@ Checked at run time:
 - That the radix sort needs at most 128 levels, and that a store's addresses fit in 63 bits.
 - The 58 guards that `stet add` reports, on indexes and sums. Most are in the sorts and compactions. It doesn't use the longer proofs, so it also counts those in trimming, which are proved never to fail.
 
-slow/largest.stet tries a string of the largest size.
+test/costs.stet checks that calls which only need the ends of a huge string don't read the rest. slow/largest.stet tries a string of the largest size.

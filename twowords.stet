@@ -360,12 +360,25 @@ fn Store.trim_any(self, s: Strand) -> Strand {
   @slice(s, from, to)
 }
 
+inline fn Store.trimmed_range(self, s: Strand) -> (Size, Size) {
+  claim result.0 <= result.1 <= s.size()
+  claim strand.is_trimmed_range(@text_of(s), result.0, result.1)
+
+  if s.is_inline() { return strand.trimmed_range(s) }
+  left = @stored(s).trim_end()
+  (left.size - left.trim_start().size, left.size)
+}
+
 // Removes ASCII whitespace from the start.
 pub inline fn Store.trim_start(self, s: Strand) -> Strand {
   claim if s.is_inline() { is_untouched() }
   claim if @holds(s) { @reads(result, @text_of(s).trim_start()) }
 
-  (from, to) = @trimmed_range(s)
+  if not s.is_inline() {
+    return @slice(s, s.size() - @stored(s).trim_start().size, s.size())
+  }
+
+  (from, to) = strand.trimmed_range(s)
   if from == to { Strand.empty() } else { @slice(s, from, s.size()) }
 }
 
@@ -374,17 +387,9 @@ pub inline fn Store.trim_end(self, s: Strand) -> Strand {
   claim if s.is_inline() { is_untouched() }
   claim if @holds(s) { @reads(result, @text_of(s).trim_end()) }
 
-  (_from, to) = @trimmed_range(s)
+  if not s.is_inline() { return @slice(s, 0, @stored(s).trim_end().size) }
+  (_from, to) = strand.trimmed_range(s)
   @slice(s, 0, to)
-}
-
-inline fn Store.trimmed_range(self, s: Strand) -> (Size, Size) {
-  claim result.0 <= result.1 <= s.size()
-  claim strand.is_trimmed_range(@text_of(s), result.0, result.1)
-
-  if s.is_inline() { return strand.trimmed_range(s) }
-  left = @stored(s).trim_end()
-  (left.size - left.trim_start().size, left.size)
 }
 
 // Returns the text of `a` followed by that of `b`. If `b` comes right after `a` in the store,
