@@ -405,7 +405,19 @@ test "a walk can't swap its keeper for another store's" {
   })
 }
 
-type StaleUse = bytes | text | less | join | lower | sort_by | compact_with
+type StaleUse =
+  | bytes
+  | text
+  | equals
+  | less
+  | compare
+  | trim_start
+  | trim_end
+  | join
+  | lower
+  | upper
+  | sort_by
+  | compact_with
 
 test "no call reads a stale strand, though other text with its prefix has taken its place" {
   use = each(StaleUse.all)
@@ -418,9 +430,14 @@ test "no call reads a stale strand, though other text with its prefix has taken 
     match use {
       :bytes => _ = store.bytes(stale)
       :text => _ = store.text(stale)
+      :equals => _ = store.equals(fresh, stale)
       :less => _ = store.less(fresh, stale)
+      :compare => _ = store.compare(fresh, stale)
+      :trim_start => _ = store.trim_start(stale)
+      :trim_end => _ = store.trim_end(stale)
       :join => _ = store.join(fresh, stale)
       :lower => _ = store.lower_ascii(stale)
+      :upper => _ = store.upper_ascii(stale)
       :sort_by => store.sort_by(edit both, s => s)
       :compact_with => store.compact_with((edit keeper) => keeper.keep(edit stale))
     }
