@@ -52,7 +52,7 @@ store.compact_with((edit keeper) => {
   }
 })
 ```
-Use a long strand only with the store that made it. Nothing ties the two together, so with another store it may panic or read the wrong text.
+Use a long strand only with the store that made it. Nothing ties the two together, so with another store it may panic or read the wrong text, and `holds` can't always tell. A copy of a store counts as another store for any strand that's made after the copy. So if you undo by putting back a saved store, drop the strands that you've made since.
 
 ## Speed
 bench/catalogue.stet cleans, sorts, searches and compacts four columns of a million labels. These are its milliseconds for each column, as the median of five runs on four cores of a 2 GHz Xeon. To run it yourself: `stet build bench/catalogue.stet -o tmp/catalogue && tmp/catalogue`.
@@ -68,6 +68,7 @@ test/million.stet times each call beside a `List<u8>` for each label. There a mi
 
 - **Cores.** `sort` and `compact` use all the cores for a list of tens of thousands of strands or more. On one core, the sorts above take a little over twice as long. The runtime for threads adds about 1 MB to a program.
 - **`less` is tuned for searching a large list.** It branches on strands that start alike, so that the processor can load the next step early. In a list that fits in the cache, that makes a search about 1.5 times slower than it could be. It also makes `sort_with` two or three times slower, so sort records with `store.sort_by`. That's still slow if they're long and share a prefix.
+- **Repeats of a very long string.** `less`, `compare` and the sorts read equal strands to their end, even copies of one strand. Sorting 100,000 copies of a 1 MB string takes about 14 seconds.
 - **Building up a string.** A loop of `s = store.join(s, store.add(piece))` stores each piece once. But a join copies all of `s` if anything other than its piece has been stored after `s`, and then 4,000 lines can take hundreds of megabytes. That happens if you trim or change the case of long pieces as you go, build two strings by turns, or add at the front. In those cases make all the pieces first, and then join them from left to right.
 - **Memory.** `sort` needs about an eighth of the list's size, and 32 bytes for each long strand in a large run with one prefix. `compact` needs 16 bytes for each long strand, and `compact_with` a quarter of the store's size. Both also make a copy of the text that survives.
 
@@ -77,7 +78,7 @@ The claims are about strands that the store holds, which `store.holds(s)` tells 
 Proved:
 - **Text.** `bytes`, `with_bytes` and `text` give back what was added. Slicing, trimming, joining and changing case give what they would on plain bytes, and change no other strand's text. A long strand's prefix is always its first four bytes.
 - **Order.** `equals`, `less` and `compare` agree with byte order, zero bytes included, for strands of any size.
-- **Sorting.** `sort` gives the same strands in byte order, for a list of any size and on any number of cores. `sort_by` gives the same records in their keys' order. That's proved for records that are Ints, since the prover needs a type, and the code is the same for all.
+- **Sorting.** `sort` gives the same strands in byte order, for a list of any size and on any number of cores. `sort_by` gives the same records in their keys' order. That's proved for a sample type of record, since the prover needs a type, and the code is the same for all.
 - **Short strings.** Any result of twelve bytes or fewer is inline, and the same short text is always the same two words. Reading, comparing, sorting, slicing, trimming or changing the case of inline strands never reads or writes the store's bytes. Nor does adding or joining twelve bytes or fewer. Your own closures aren't counted.
 - **`compact`** changes no survivor's text, and each byte that it keeps is part of a survivor.
 - **`compact_with`** gives each strand that's kept its old text, and never grows the store. That's proved of each call of `keep`, and of a whole walk over a list. It's up to your walk to reach every strand both times.
