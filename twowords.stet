@@ -58,8 +58,7 @@ pub fn Store.new() -> Store { Store { buffer: Buffer.new(), base: 0 } }
 pub fn Store.size(self) -> Size { @buffer.bytes().size }
 
 // Whether a strand can be read with this store. That's false for a long strand that was left out of
-// a compaction. For one from another store it's true if the text at its address starts the same
-// way.
+// a compaction. For one from another store it's true if the text at its address starts alike.
 pub fn Store.holds(self, s: Strand) -> Bool {
   claim result == s.stands_for(@text_of(s))
   claim if @is_stale(s) { not result }
