@@ -1,4 +1,6 @@
 // Generated strings, and the check that every result has to pass.
+import sim
+import tasks
 import ./twowords { Store, Strand }
 
 // Random bytes seldom tie or sit on an edge, so most of a sample comes from these.
@@ -30,4 +32,9 @@ pub fn expect_text(store: Store, s: Strand, expected: [u8]) {
   expect store.holds(s)
   if expected.size <= 12 { expect s.unpack()[expected.size..12].all(byte => byte == 0) }
   expect s.prefix() == concat([expected, [0, 0, 0, 0]]).load_be32(0)
+}
+
+pub fn expect_panic<R: Copy + Owned, E: Copy>(call: concurrent fn() -> R fails E) {
+  sim.allow_panics(1)
+  expect tasks.isolated(f: call) fails tasks.StopReport { reason: :panic, .. }
 }

@@ -1,7 +1,5 @@
 import random
-import sim
-import tasks
-import ./samples { Sample, expect_text }
+import ./samples { Sample, expect_panic, expect_text }
 
 test "any bytes read back as they were added" (sample: Sample) {
   var store = Store.new()
@@ -444,11 +442,6 @@ test "no call reads a stale strand, though other text with its prefix has taken 
 
     fresh
   })
-}
-
-fn expect_panic(call: concurrent fn() -> Strand fails TooLong) {
-  sim.allow_panics(1)
-  expect tasks.isolated(f: call) fails tasks.StopReport { reason: :panic, .. }
 }
 
 test "an address can need both of its halves" {

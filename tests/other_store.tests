@@ -1,0 +1,117 @@
+// Gives a store the strands of another store, as a user might by mistake.
+import twowords { Store, Strand }
+import ../samples { expect_panic, expect_text }
+
+// `own` and `like` are the store's. `s` is from another, and has the address of `own`.
+data Mixup { store: Store, s: Strand, own: Strand, like: Strand }
+
+fn Mixup.new() -> Mixup {
+  var first = Store.new(), store = Store.new()
+  s = first.add("alice@example.com")
+  (own, like) = (store.add("bob's private diary entry"), store.add("alice@example.org"))
+  Mixup { store, s, own, like }
+}
+
+type WasCalled {}
+
+test "another store's strand can't be read" {
+  Mixup { store, s, .. } = Mixup.new()
+  expect not store.holds(s)
+  expect_panic(() => store.bytes(s))
+  expect_panic(() => store.text(s))
+  expect_panic(() => store.with_bytes(s, bytes => if bytes.size >= 0 { fail WasCalled {} }))
+}
+
+test "no strand is made from another store's" {
+  Mixup { store, s, own, .. } = Mixup.new()
+  expect_panic(() => store.slice(s, 6, 13))
+  expect_panic(() => store.slice(s, 1, 17))
+  expect_panic(() => store.trim(s))
+  expect_panic(() => store.trim_start(s))
+  expect_panic(() => store.trim_end(s))
+  expect_panic(() => {
+    var changing = copy store
+    changing.lower_ascii(s)
+  })
+
+  expect_panic(() => {
+    var changing = copy store
+    changing.upper_ascii(s)
+  })
+
+  expect_join_panics(store, own, s)
+  expect_join_panics(store, s, own)
+}
+
+fn expect_join_panics(store: Store, a: Strand, b: Strand) {
+  expect_panic(() => {
+    var joining = copy store
+    joining.join(a, b)
+  })
+}
+
+test "another store's strand isn't compared by the text at its address" {
+  Mixup { store, s, like, .. } = Mixup.new()
+  expect_panic(() => store.equals(s, like))
+  expect_panic(() => store.less(s, like))
+  expect_panic(() => store.compare(s, like))
+  expect_panic(() => {
+    var both = [s, like]
+    store.sort(edit both)
+  })
+
+  expect_panic(() => {
+    var both = [s, like]
+    store.sort_by(edit both, item => item)
+  })
+}
+
+test "what the two words settle needs no store" {
+  Mixup { store, s, own, .. } = Mixup.new()
+  expect s.size() == 17 and store.less(s, own) and not store.equals(s, own)
+  expect store.equals(s, s)
+
+  var joining = copy store
+  for joined in [joining.join(s, Strand.empty()), joining.join(Strand.empty(), s)] {
+    expect joined == s and not joining.holds(joined)
+  }
+}
+
+test "compacting doesn't make another store's strand readable" {
+  mixup = Mixup.new()
+  var store = copy mixup.store, kept = [mixup.s]
+  if each(true, false) {
+    store.compact(edit kept)
+  } else {
+    store.compact_with((edit keeper) => keeper.keep(edit kept[0]))
+  }
+
+  expect not store.holds(kept[0])
+  expect_panic(() => store.bytes(kept[0]))
+}
+
+test "another store's strand isn't joined as a neighbor" {
+  var first = Store.new(), store = Store.new()
+  _ = first.add("0123456789abcdef")
+  s = first.add("alice@example.com")
+  own = store.add("0123456789abcdef")
+  _ = store.add("bob's private diary entry")
+  expect_join_panics(store, own, s)
+}
+
+// The store starts like `s`, and would be long enough for it once the greeting had been copied.
+test "a join doesn't take its copy of the first strand for the end of the second" {
+  var first = Store.new(), store = Store.new()
+  s = first.add("alice@example.com")
+  _ = store.add("alice@example")
+  greeting = store.add("Dear ")
+  expect not store.holds(s)
+  expect_join_panics(store, greeting, s)
+}
+
+test "text with the same first four bytes at the same place passes for a strand's own" {
+  var first = Store.new(), store = Store.new()
+  s = first.add("alice@example.com")
+  _ = store.add("alicia's private diary")
+  expect_text(store, s, "alicia's private ")
+}
