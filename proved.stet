@@ -38,6 +38,15 @@ pub fn reading_never_panics(store: Store, a: Strand, b: Strand, from: Int, to: I
   _ = (store.slice(a, from, to), store.trim(a), store.trim_start(a), store.trim_end(a))
 }
 
+// What the two words settle, they settle with any store.
+pub fn words_need_no_store(store: Store, a: Strand, b: Strand) {
+  claim never panics
+
+  prove a.prefix() == b.prefix() or strand.prefix_less(a, b) or strand.prefix_greater(a, b)
+  if a.prefix() != b.prefix() { _ = (store.less(a, b), store.compare(a, b)) }
+  if a.prefix() != b.prefix() or a.size() != b.size() or a == b { _ = store.equals(a, b) }
+}
+
 pub fn joining_never_panics(edit store: Store, a: Strand, b: Strand) -> Strand fails TooLong {
   require store.holds(a), store.holds(b)
   claim never panics

@@ -38,3 +38,6 @@ pub fn expect_panic<R: Copy + Owned, E: Copy>(call: concurrent fn() -> R fails E
   sim.allow_panics(1)
   expect tasks.isolated(f: call) fails tasks.StopReport { reason: :panic, .. }
 }
+
+// Whether two strands have the same first four bytes, padded with zeros.
+pub fn start_alike(a: Strand, b: Strand) -> Bool { a.prefix() == b.prefix() }

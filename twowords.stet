@@ -121,7 +121,7 @@ pub fn Store.add(edit self, bytes: [u8]) -> Strand fails TooLong {
 // Lends a strand's bytes to a closure, without allocating, and returns what the closure does.
 pub inline fn Store.with_bytes<R: Owned, E>(self, s: Strand, use: fn([u8]) -> R fails E) -> R
     fails E {
-  claim not @is_stale(s)
+  claim @holds(s)
   claim if succeeds { identical(result, use(@text_of(s))) }
   claim if s.is_inline() { is_untouched() } except [use]
 
@@ -132,8 +132,7 @@ pub inline fn Store.with_bytes<R: Owned, E>(self, s: Strand, use: fn([u8]) -> R 
 
 // Returns a copy of a strand's bytes.
 pub inline fn Store.bytes(self, s: Strand) -> List<u8> {
-  claim not @is_stale(s)
-  claim result == @text_of(s)
+  claim @holds(s) and result == @text_of(s)
   claim if s.is_inline() { is_untouched() }
 
   if not s.is_inline() { return @stored(s).list() }
@@ -147,7 +146,8 @@ pub inline fn Store.bytes(self, s: Strand) -> List<u8> {
 // Returns a copy of a strand's text, or none if it isn't valid UTF-8.
 pub inline fn Store.text(self, s: Strand) -> Text? {
   claim if s.is_inline() { is_untouched() }
-  claim if @holds(s) { result == @bytes(s).into_text() }
+  claim @holds(s)
+  claim result == @bytes(s).into_text()
 
   if s.is_inline() and strand.is_ascii(s) { strand.ascii_text(s) } else { @bytes(s).into_text() }
 }
@@ -160,7 +160,13 @@ pub inline fn Store.equals(self, a: Strand, b: Strand) -> Bool {
       == (a.size() == b.size() and every i in 0..12 { i >= a.size() or a.byte(i) == b.byte(i) })
   }
 
-  claim if @holds(a) and @holds(b) { result == (@text_of(a) == @text_of(b)) }
+  claim if @holds(a) and @holds(b) {
+    result == (@text_of(a) == @text_of(b))
+  } else if result {
+    a == b
+  } else {
+    a.size() != b.size() or a.prefix() != b.prefix()
+  }
 
   // This has one branch, and it's seldom taken, whichever way the answer goes.
   if strand.are_alike_and_long(a, b) { return a == b or @stored(a) == @stored(b) }
@@ -171,6 +177,7 @@ pub inline fn Store.equals(self, a: Strand, b: Strand) -> Bool {
 pub inline fn Store.less(self, a: Strand, b: Strand) -> Bool {
   claim if a.is_inline() and b.is_inline() { is_untouched() }
   claim if a.prefix() != b.prefix() { is_untouched() }
+  claim if a.prefix() == b.prefix() { @holds(a) and @holds(b) }
   claim if (a.is_inline() and b.is_inline()) or a.prefix() != b.prefix() {
     result == strand.in_byte_order(a, b)
   }
@@ -204,6 +211,7 @@ pub inline fn Store.less(self, a: Strand, b: Strand) -> Bool {
 pub inline fn Store.compare(self, a: Strand, b: Strand) -> Order {
   claim if a.is_inline() and b.is_inline() { is_untouched() }
   claim if a.prefix() != b.prefix() { is_untouched() }
+  claim if a.prefix() == b.prefix() { @holds(a) and @holds(b) }
   claim (result == :less) == @less(a, b)
   claim if @holds(a) and @holds(b) {
     match result {
@@ -258,6 +266,9 @@ pub fn Store.sort(self, edit strands: [Strand]) {
   // prover doesn't follow calls into a parallel loop.
   claim never uses buffer.touch except [Store.break_ties]
   claim if (old strands).all(s => s.is_inline()) { Store.break_ties never called }
+
+  // Text is only read by `stored`, which claims that the store holds the strand.
+  claim never uses buffer.touch except [Store.stored, Store.prefetch_ahead]
 
   // This is byte order, apart from runs that share a prefix and have a long strand in them.
   has_ties = has_long(strands)
@@ -316,6 +327,7 @@ pub inline fn Store.sort_by<T: Any>(self, edit items: [T], key: fn(T) -> Strand)
 inline fn Store.sorts_before(self, a: Strand, b: Strand) -> Bool {
   claim if @holds(a) and @holds(b) { result == (@text_of(a) < @text_of(b)) }
   claim if a.is_inline() and b.is_inline() { is_untouched() }
+  claim if a.prefix() == b.prefix() { @holds(a) and @holds(b) }
 
   proof words_agree_with_text(self, a, b)
   if strand.words_decide(a, b) { strand.words_less(a, b) } else { @less_by_text(a, b) }
@@ -327,7 +339,7 @@ pub inline fn Store.slice(self, s: Strand, from: Int, to: Int) -> Strand {
   require 0 <= from <= to <= s.size()
   claim result.size() == to - from
   claim if s.is_inline() { is_untouched() }
-  claim if @holds(s) { @reads(result, @text_of(s)[from..to]) }
+  claim @holds(s) and @reads(result, @text_of(s)[from..to])
 
   if s.is_inline() { return strand.slice(s, from, to) }
   part = @stored(s)[from..to]
@@ -339,7 +351,7 @@ pub inline fn Store.slice(self, s: Strand, from: Int, to: Int) -> Strand {
 // returns. The result is a slice of `s`.
 pub inline fn Store.trim(self, s: Strand) -> Strand {
   claim if s.is_inline() { is_untouched() }
-  claim if @holds(s) { @reads(result, @text_of(s).trim()) }
+  claim @holds(s) and @reads(result, @text_of(s).trim())
 
   if not s.is_inline() {
     text = @stored(s)
@@ -353,7 +365,7 @@ pub inline fn Store.trim(self, s: Strand) -> Strand {
 
 // Trims whatever the quick tests in `trim` don't settle.
 fn Store.trim_any(self, s: Strand) -> Strand {
-  claim if @holds(s) { @reads(result, @text_of(s).trim()) }
+  claim @holds(s) and @reads(result, @text_of(s).trim())
   claim if s.is_inline() { is_untouched() }
 
   (from, to) = @trimmed_range(s)
@@ -372,7 +384,7 @@ inline fn Store.trimmed_range(self, s: Strand) -> (Size, Size) {
 // Removes ASCII whitespace from the start.
 pub inline fn Store.trim_start(self, s: Strand) -> Strand {
   claim if s.is_inline() { is_untouched() }
-  claim if @holds(s) { @reads(result, @text_of(s).trim_start()) }
+  claim @holds(s) and @reads(result, @text_of(s).trim_start())
 
   if not s.is_inline() {
     return @slice(s, s.size() - @stored(s).trim_start().size, s.size())
@@ -385,7 +397,7 @@ pub inline fn Store.trim_start(self, s: Strand) -> Strand {
 // Removes ASCII whitespace from the end.
 pub inline fn Store.trim_end(self, s: Strand) -> Strand {
   claim if s.is_inline() { is_untouched() }
-  claim if @holds(s) { @reads(result, @text_of(s).trim_end()) }
+  claim @holds(s) and @reads(result, @text_of(s).trim_end())
 
   if not s.is_inline() { return @slice(s, 0, @stored(s).trim_end().size) }
   (_from, to) = strand.trimmed_range(s)
@@ -403,6 +415,12 @@ pub inline fn Store.join(edit self, a: Strand, b: Strand) -> Strand fails TooLon
     identical(self, old self)
   }
 
+  claim if succeeds and not a.is_empty() and not b.is_empty() {
+    (old self).holds(a) and (old self).holds(b)
+  }
+
+  claim if succeeds and a.is_empty() { result == b }
+  claim if succeeds and b.is_empty() { result == a }
   claim if succeeds and (old self).holds(a) and (old self).holds(b) {
     @reads(result, (old self).text_of(a) + (old self).text_of(b))
   }
@@ -458,7 +476,12 @@ fn Store.join_long(edit self, a: Strand, b: Strand) -> Strand {
   spec b_text = (old self).text_of(b)
   claim @extends(old self) and result.size() == a.size() + b.size()
   claim if (old self).holds(a) and (old self).holds(b) { @reads(result, a_text + b_text) }
-  claim if a.is_empty() or b.is_empty() { identical(self, old self) }
+  claim if a.is_empty() or b.is_empty() {
+    identical(self, old self) and result == if a.is_empty() { b } else { a }
+  } else {
+    (old self).holds(a) and (old self).holds(b)
+  }
+
   claim if (old self).ends_with(a) {
     @ends_with(result) and @size() == (old self).size() + b.size()
   }
@@ -495,7 +518,7 @@ fn Store.join_long(edit self, a: Strand, b: Strand) -> Strand {
 pub inline fn Store.lower_ascii(edit self, s: Strand) -> Strand {
   claim if s.is_inline() { is_untouched() }
   claim result.size() == s.size()
-  claim if (old self).holds(s) { @reads(result, (old self).text_of(s).lower_ascii()) }
+  claim (old self).holds(s) and @reads(result, (old self).text_of(s).lower_ascii())
   claim if (old self).text_of(s).lower_ascii() == (old self).text_of(s) {
     identical(self, old self)
   }
@@ -508,7 +531,7 @@ pub inline fn Store.lower_ascii(edit self, s: Strand) -> Strand {
 pub inline fn Store.upper_ascii(edit self, s: Strand) -> Strand {
   claim if s.is_inline() { is_untouched() }
   claim result.size() == s.size()
-  claim if (old self).holds(s) { @reads(result, (old self).text_of(s).upper_ascii()) }
+  claim (old self).holds(s) and @reads(result, (old self).text_of(s).upper_ascii())
   claim if (old self).text_of(s).upper_ascii() == (old self).text_of(s) {
     identical(self, old self)
   }
@@ -521,7 +544,7 @@ inline fn Store.long_to_case(edit self, s: Strand, case: lanes.Case) -> Strand {
   require not s.is_inline()
   spec text = (old self).text_of(s)
   claim @extends(old self) and result.size() == s.size()
-  claim if (old self).holds(s) { @reads(result, lanes.in_case(text, case)) }
+  claim (old self).holds(s) and @reads(result, lanes.in_case(text, case))
   claim if lanes.in_case(text, case) == text { identical(self, old self) }
 
   if lanes.is_in_case(@stored(s), case) { return s }
@@ -545,7 +568,11 @@ inline fn Store.long_to_case(edit self, s: Strand, case: lanes.Case) -> Strand {
 // reading its text panics. If your strands aren't in one list, use `compact_with`.
 pub fn Store.compact(edit self, edit strands: [Strand]) {
   claim every i, s in old strands {
-    if (old self).holds(s) { @reads(strands[i], (old self).text_of(s)) }
+    if (old self).holds(s) {
+      @reads(strands[i], (old self).text_of(s))
+    } else {
+      not @holds(strands[i])
+    }
   }
 
   claim @size() <= (old self).size() and every at in 0..@size() {
@@ -630,10 +657,13 @@ pub inline fn Keeper.keep(edit self, edit s: Strand) {
   // The first walk only marks the text. In the second, a strand gets the same text in the new
   // store.
   claim match old @pass {
-    :finding(_) => s == old s and @pass is :finding(_)
+    :finding(_) => s == old s
+      and @pass is :finding(_)
+      and (s.is_inline() or locate(s, @base, @old_size) is not none)
     :moving(_) => identical(self, old self)
       and (if @before.holds(old s) { @after.reads(s, @before.text_of(old s)) })
       and (if @after.holds(old s) { s == old s })
+      and (if @after.holds(s) { @before.holds(old s) or @after.holds(old s) })
   }
 
   claim identical(@before, old @before)
@@ -704,7 +734,7 @@ inline fn Store.append_block(edit self, start: Size) {
 // Returns a long strand's text.
 inline fn Store.stored(self, s: Strand) -> [u8] {
   proved require not s.is_inline()
-  claim result == @text_of(s) and result.size == s.size()
+  claim @holds(s) and result == @text_of(s) and result.size == s.size()
 
   start = @start_of(s)
   @buffer.bytes()[start..start + s.size()]

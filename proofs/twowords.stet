@@ -37,7 +37,11 @@ proof fn longer_text_order(long: [u8], short: [u8]) {
 // itself, since it doesn't know where its closure's strands are.
 fn compact_by_walk(edit store: Store, edit strands: [Strand]) {
   claim every i, s in old strands {
-    if (old store).holds(s) { store.reads(strands[i], (old store).text_of(s)) }
+    if (old store).holds(s) {
+      store.reads(strands[i], (old store).text_of(s))
+    } else {
+      not store.holds(strands[i])
+    }
   }
 
   store.compact_with((edit keeper) => {
@@ -45,11 +49,16 @@ fn compact_by_walk(edit store: Store, edit strands: [Strand]) {
     spec unvisited = strands
     for at in 0..strands.size {
       invariant if start.pass is :finding(_) {
-        keeper.pass is :finding(_) and strands == unvisited
+        keeper.pass is :finding(_)
+          and strands == unvisited
+          and identical(keeper.before, start.before)
+          and start.before.can_locate(strands, 0, at)
       } else {
         identical(keeper, start) and every i in 0..at {
           if start.before.holds(unvisited[i]) {
             start.after.reads(strands[i], start.before.text_of(unvisited[i]))
+          } else {
+            not start.after.holds(strands[i]) or start.after.holds(unvisited[i])
           }
         }
       }

@@ -1,6 +1,7 @@
 // Gives a store the strands of another store, as a user might by mistake.
+import random { Rng }
 import twowords { Store, Strand }
-import ../samples { expect_panic, expect_text }
+import ../samples { expect_panic, expect_text, start_alike }
 
 // `own` and `like` are the store's. `s` is from another, and has the address of `own`.
 data Mixup { store: Store, s: Strand, own: Strand, like: Strand }
@@ -114,4 +115,65 @@ test "text with the same first four bytes at the same place passes for a strand'
   s = first.add("alice@example.com")
   _ = store.add("alicia's private diary")
   expect_text(store, s, "alicia's private ")
+}
+
+// Returns slices of a new text, which has so few letters that many of them start alike.
+fn add_slices(edit store: Store, edit rng: Rng, count: Int) -> List<Strand> {
+  size = 20 + rng.below(20)
+  whole = store.add(List.filled_by(size, _ => if rng.below(4) == 0 { u8(' ') } else { 'a' }))
+  List.filled_by(count, _ => {
+    from = rng.below(size - 12)
+    store.slice(whole, from, from + rng.below(size - from + 1))
+  })
+}
+
+// Expects a call to panic or return, as it should.
+fn expect_panic_if<R: Copy + Owned, E: Copy>(should: Bool, call: concurrent fn() -> R fails E) {
+  if should { expect_panic(call) } else { _ = call() }
+}
+
+test "a call panics just if it needs the text of a strand that isn't held" (seed: u16) {
+  var rng = random.new(seed), store = Store.new(), other = Store.new()
+  var strands = add_slices(edit store, edit rng, 1) + add_slices(edit other, edit rng, 2)
+  rng.shuffle(edit strands)
+  (a, b) = (strands[0], strands[1])
+
+  lacks_a = not store.holds(a)
+  expect_panic_if(lacks_a, () => store.bytes(a))
+  expect_panic_if(lacks_a, () => store.text(a))
+  expect_panic_if(lacks_a, () => store.with_bytes(a, bytes => bytes.size))
+  expect_panic_if(lacks_a, () => store.slice(a, 0, min(a.size(), b.size())))
+  expect_panic_if(lacks_a, () => store.trim(a))
+
+  lacks_either = lacks_a or not store.holds(b)
+  expect_panic_if(lacks_either and not a.is_empty() and not b.is_empty(), () => {
+    var joining = copy store
+    joining.join(a, b)
+  })
+
+  is_undecided = lacks_either and start_alike(a, b)
+  expect_panic_if(is_undecided, () => store.less(a, b))
+  expect_panic_if(is_undecided, () => store.compare(a, b))
+  expect_panic_if(is_undecided and a.size() == b.size() and a != b, () => store.equals(a, b))
+}
+
+test "a sort panics just if a strand that isn't held starts like another" (seed: u16) {
+  var rng = random.new(seed), store = Store.new(), other = Store.new()
+  count = rng.below(1 << rng.below(8))
+  var strands = add_slices(edit store, edit rng, count) + add_slices(edit other, edit rng, 1)
+  rng.shuffle(edit strands)
+
+  is_undecided = strands.any(s => {
+    not store.holds(s) and strands.count(t => start_alike(t, s)) > 1
+  })
+
+  expect_panic_if(is_undecided, () => {
+    var sorted = copy strands
+    store.sort(edit sorted)
+  })
+
+  expect_panic_if(is_undecided, () => {
+    var sorted = copy strands
+    store.sort_by(edit sorted, s => s)
+  })
 }
