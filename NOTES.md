@@ -2,7 +2,6 @@
 
 ## Open questions about the spec
 - **Which strings survive compaction?** The spec doesn't say how the store finds out. Values are freely copied, so it can't track them. The caller hands over the ones to keep, and they're updated in place. Any other long string is then stale, even a copy of one that was kept.
-- **Should a strand be tied to its store?** The spec speaks of one shared store. With another store, or a copy that was saved before the strand was made, a long strand can silently read other text. Checking the prefix on each read would catch many such mistakes, but not those among texts that start alike, such as URLs. Catching them all needs an id for each store, which a pure `Store.new()` or a copy can't make.
 - **Bytes or characters?** The spec speaks of bytes and byte order, so a string is any bytes, and positions count bytes. A slice can cut a UTF-8 character in two.
 - **How is the length limited?** The spec gives no limit, but sixteen bytes have to hold the prefix, the length and the offset. The length gets 32 bits.
 - **Should a string have room to grow?** The spec doesn't say what a join may cost. A join copies all of its first strand if other text has been stored after it, so a loop that trims and appends 4,000 lines leaves about 180 MB in the store. README.md says how to avoid that. Leaving spare room after a joined string would cure it, but could double the memory of every long join.
@@ -15,9 +14,12 @@
 5. Comparing or sorting short strings never touches the store.
 6. A string that I left out of a compaction is never read as some other text.
 7. Records that tie in `sort_by` stay in their order.
+8. If `holds` says false for a strand, no call gives me text for it, or an answer that it worked out from other text.
 
 ## Other rules
 - Long strands with equal text may change places in `sort`.
 - Every compaction makes the long strands that were left out stale, even if no text had to move.
 - Changing the case of a long strand adds nothing to the store if no letter changes. Nor does joining it to an empty one.
 - A call that fails with `TooLong` leaves the store as it was.
+- A join that's too long fails with `TooLong` even if a strand isn't held, since the sizes settle that.
+- A compaction panics for a strand whose place isn't all inside the store. Any other strand that isn't held stays so, and the bytes at its place are kept, as a survivor's are.

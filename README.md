@@ -37,7 +37,7 @@ demo/main.stet is a longer example.
 | `store.lower_ascii(s)`, `upper_ascii` | Change the case of A to Z, and leave all other bytes. |
 | `store.compact(edit strands)` | Drops the text that these strands don't use, and updates them in place. |
 | `store.compact_with(walk)` | The same, for strands that are spread through your data. |
-| `store.size()`, `store.holds(s)` | Say how many bytes are stored, and whether `s` can still be read. |
+| `store.size()`, `store.holds(s)` | Say how many bytes are stored, and whether `s` can be read with this store. |
 
 Sizes and positions count bytes. One strand holds up to 4 GiB less a byte, and past that `add` and `join` fail with `TooLong`. A slice that's out of range panics.
 
@@ -52,7 +52,16 @@ store.compact_with((edit keeper) => {
   }
 })
 ```
-Use a long strand only with the store that made it. Nothing ties the two together, so with another store it may panic or read the wrong text, and `holds` can't always tell. A copy of a store counts as another store for any strand that's made after the copy. So if you undo by putting back a saved store, drop the strands that you've made since.
+
+## More than one store
+Use a long strand only with the store that made it. If `store.holds(s)` is false, every call that needs the text of `s` panics:
+- Reading, slicing, trimming and changing case always need it.
+- `join` needs it on either side, even if nothing would be copied. But a join with an empty strand just returns the other.
+- Comparing and sorting need it if another strand starts with the same four bytes. `equals` doesn't if the sizes differ, or if one strand is a copy of the other.
+
+A compaction that's handed such a strand panics, or leaves it not held.
+
+There's one limit. Where another store, or a saved copy, has text with the same first four bytes at the same place, `holds` can't tell. If that store has enough bytes from there on, `holds` says true, and calls read those bytes. So if you undo by putting back a saved store, drop the strands that you've made since.
 
 ## Speed
 bench/catalogue.stet cleans, sorts, searches and compacts four columns of a million labels. These are its milliseconds for each column, as the median of five runs on four cores of a 2 GHz Xeon. To run it yourself: `stet build bench/catalogue.stet -o tmp/catalogue && tmp/catalogue`.
@@ -73,7 +82,7 @@ test/million.stet times each call beside a `List<u8>` for each label. There a mi
 - **Memory.** `sort` needs about an eighth of the list's size, and 32 bytes for each long strand in a large run with one prefix. `compact` needs 16 bytes for each long strand, and `compact_with` a quarter of the store's size. Both also make a copy of the text that survives.
 
 ## What's proved, and what's only tested
-The claims are about strands that the store holds, which `store.holds(s)` tells you. Every strand that a call gives you, from such strands, is proved to be held, and to stay so until a compaction leaves it out. The claims are at the top of each function in twowords.stet. proved.stet has those about several calls, and proofs/ has the lemmas.
+Most claims are about strands that the store holds, which `store.holds(s)` tells you. Every strand that a call gives you, from such strands, is proved to be held, and to stay so until a compaction leaves it out. The claims are at the top of each function in twowords.stet. proved.stet has those about several calls, and proofs/ has the lemmas.
 
 Proved:
 - **Text.** `bytes`, `with_bytes` and `text` give back what was added. Slicing, trimming, joining and changing case give what they would on plain bytes, and change no other strand's text. A long strand's prefix is always its first four bytes.
@@ -82,7 +91,8 @@ Proved:
 - **Short strings.** Any result of twelve bytes or fewer is inline, and the same short text is always the same two words. Reading, comparing, sorting, slicing, trimming or changing the case of inline strands never reads or writes the store's bytes. Nor does adding or joining twelve bytes or fewer. Your own closures aren't counted.
 - **`compact`** changes no survivor's text, and each byte that it keeps is part of a survivor.
 - **`compact_with`** gives each strand that's kept its old text, and never grows the store. That's proved of each call of `keep`, and of a whole walk over a list. It's up to your walk to reach every strand both times.
-- **Stale strands.** Both compactions make every other long strand stale, for good. `holds` is false for a stale strand, and `bytes` and `with_bytes` never return for one.
+- **Stale strands.** Both compactions make every other long strand stale, for good. `holds` is false for a stale strand.
+- **Strands that aren't held.** Reading, slicing, trimming or changing the case of one never returns, and joining it to a strand that isn't empty never gives a result. `equals`, `less` and `compare` return just when the two words settle the answer. `sort` and `sort_by` only read text through calls that never return for one. If `compact` returns, or `compact_with` for a walk over a list, the strand still isn't held.
 - **Building up a string.** If `s` is the last thing in the store, `store.join(s, store.add(piece))` stores only the piece, and its result is then the last thing.
 - **Failures.** `add` and `join` fail exactly when the result would be too long, and then leave the store as it was.
 - **No panics** in adding, reading, comparing, slicing within range, trimming, joining or changing case.
@@ -90,10 +100,11 @@ Proved:
 Only tested, against plain lists of bytes:
 - That the sorts and compactions finish without a panic. Their proofs are about calls that return.
 - That records which tie in `sort_by` stay in their order.
-- That `compact_with` keeps nothing but the survivors' text, and that the other calls that need a stale strand's text panic.
+- That `compact_with` keeps nothing but the survivors' text.
+- That a sort panics exactly when a strand that isn't held starts like another, and that `with_bytes` panics before it calls your closure.
 
 Checked at run time:
-- Slice ranges, stale strands, and that a second walk keeps no text that the first let go.
+- Slice ranges, that the store holds a strand whose text is needed, and that a second walk keeps no text that the first let go.
 - That the radix sort needs at most 128 levels, and that a store's addresses fit in 63 bits.
 - The 58 guards that `stet add` reports, on indexes and sums. Most are in the sorts and compactions. It doesn't use the longer proofs, so it also counts those in trimming, which are proved never to fail.
 

@@ -172,7 +172,10 @@ fn Store.find_places(self, strands: [Strand], from: Size, to: Size, edit places:
     invariant @can_locate(strands, from, position)
 
     if strands[position].is_inline() { continue }
-    places[found] = Place { start: @start_of(strands[position]), position }
+
+    // Checking the prefix would cost a cache miss. If it's wrong, it's still wrong after the move.
+    start = locate(strands[position], @base, @size()) else panic(not_held)
+    places[found] = Place { start, position }
     found += 1
   }
 }

@@ -59,6 +59,7 @@ pub fn Store.size(self) -> Size { @buffer.bytes().size }
 
 // Whether a strand can be read with this store. That's false for a long strand that was left out of
 // a compaction. For one from another store it's true if the text at its address starts alike.
+// If it's false, every call that needs the strand's text panics.
 pub fn Store.holds(self, s: Strand) -> Bool {
   claim result == s.stands_for(@text_of(s))
   claim if @is_stale(s) { not result }
@@ -493,14 +494,14 @@ fn Store.join_long(edit self, a: Strand, b: Strand) -> Strand {
   if a.is_empty() { return b }
   if b.is_empty() { return a }
 
+  // `b` is looked for before the store grows, or the copy of `a` could pass for some of its text.
+  b_start = if b.is_inline() { none } else { some(@start_of(b)) }
   size = a.size() + b.size()
   if a.is_inline() {
     @append(a)
   } else {
     end = @start_of(a) + a.size()
-    if not b.is_inline() and end == @start_of(b) {
-      return strand.long(a.prefix(), a.address(), size)
-    }
+    if b_start == end { return strand.long(a.prefix(), a.address(), size) }
 
     if end != @buffer.bytes().size { @append(a) }
   }
@@ -740,8 +741,13 @@ inline fn Store.stored(self, s: Strand) -> [u8] {
   @buffer.bytes()[start..start + s.size()]
 }
 
+// Returns where a long strand's text starts in the buffer, and panics if the store doesn't hold it.
 inline fn Store.start_of(self, s: Strand) -> Size {
-  locate(s, @base, @buffer.bytes().size) else panic(not_held)
+  proved require not s.is_inline()
+
+  start = locate(s, @base, @buffer.bytes().size) else panic(not_held)
+  if @buffer.bytes().load_be32(start) != s.prefix() { panic(not_held) }
+  start
 }
 
 // Returns where a long strand's text starts in a buffer, or none if its address is outside it.
