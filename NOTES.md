@@ -1,10 +1,7 @@
 # Notes
 
 ## Open questions about the spec
-- **Which strings survive compaction?** The spec doesn't say how the store finds out. Values are freely copied, so it can't track them. The caller hands over the ones to keep, and they're updated in place. Any other long string is then stale, even a copy of one that was kept.
-- **Bytes or characters?** The spec speaks of bytes and byte order, so a string is any bytes, and positions count bytes. A slice can cut a UTF-8 character in two.
-- **How is the length limited?** The spec gives no limit, but sixteen bytes have to hold the prefix, the length and the offset. The length gets 32 bits.
-- **Should a string have room to grow?** The spec doesn't say what a join may cost. A join copies all of its first strand if other text has been stored after it, so a loop that trims and appends 4,000 lines leaves about 180 MB in the store. README.md says how to avoid that. Leaving spare room after a joined string would cure it, but could double the memory of every long join.
+None.
 
 ## Rules that must always hold
 1. Strings compare and sort in ordinary byte order, even when they contain zero bytes.
@@ -15,8 +12,18 @@
 6. A string that I left out of a compaction is never read as some other text.
 7. Records that tie in `sort_by` stay in their order.
 8. If `holds` says false for a strand, no call gives me text for it, or an answer that it worked out from other text.
+9. Joining pieces that I already have, from left to right, never adds more bytes to the store than the result has.
 
 ## Other rules
+The owner has decided these:
+- **The caller names the survivors of a compaction.** Values are freely copied, so the store can't track them.
+- **Positions count bytes.** A string is any bytes, and a slice can cut a UTF-8 character in two.
+- **A size has 32 bits,** since sixteen bytes also have to hold the prefix and the offset.
+- **A store has no id.** Where another store, or a saved copy, has text with the same first four bytes at the same place, `holds` can't tell.
+- **Strings get no room to grow.** The package is for many short labels, and their joins shouldn't pay for spare memory.
+- **Equal long strands may be read to their end** when they're compared.
+
+A user would also notice these:
 - Long strands with equal text may change places in `sort`.
 - Every compaction makes the long strands that were left out stale, even if no text had to move.
 - Changing the case of a long strand adds nothing to the store if no letter changes. Nor does joining it to an empty one.
