@@ -78,7 +78,7 @@ test/million.stet times each call beside a `List<u8>` for each label. There a mi
 - **Cores.** `sort` and `compact` use all the cores for a list of tens of thousands of strands or more. On one core, the sorts above take a little over twice as long. The runtime for threads adds about 1 MB to a program.
 - **`less` is tuned for searching a large list.** It branches on strands that start alike, so that the processor can load the next step early. In a list that fits in the cache, that makes a search about 1.5 times slower than it could be. It also makes `sort_with` two or three times slower, so sort records with `store.sort_by`. That's still slow if they're long and share a prefix.
 - **Repeats of a very long string.** `less`, `compare` and the sorts read equal strands to their end, even copies of one strand. Sorting 100,000 copies of a 1 MB string takes about 14 seconds.
-- **Building up a string.** A loop of `s = store.join(s, store.add(piece))` stores each piece once. But a join copies all of `s` if anything other than its piece has been stored after `s`, and then 4,000 lines can take hundreds of megabytes. That happens if you trim or change the case of long pieces as you go, build two strings by turns, or add at the front. In those cases make all the pieces first, and then join them from left to right.
+- **Building up a string.** A loop of `s = store.join(s, store.add(piece))` stores each piece once. But a join copies all of `s` if anything other than its piece has been stored after `s`, and then 4,000 lines can take hundreds of megabytes. That happens if you trim or change the case of long pieces as you go, build two strings by turns, or add at the front. In those cases make all the pieces first, and then join them from left to right, one string at a time. Those joins never add more bytes to the store than the result has.
 - **Memory.** `sort` needs about an eighth of the list's size, and 32 bytes for each long strand in a large run with one prefix. `compact` needs 16 bytes for each long strand, and `compact_with` a quarter of the store's size. Both also make a copy of the text that survives.
 
 ## What's proved, and what's only tested
@@ -93,7 +93,7 @@ Proved:
 - **`compact_with`** gives each strand that's kept its old text, and never grows the store. That's proved of each call of `keep`, and of a whole walk over a list. It's up to your walk to reach every strand both times.
 - **Stale strands.** Both compactions make every other long strand stale, for good. `holds` is false for a stale strand.
 - **Strands that aren't held.** Reading, slicing, trimming or changing the case of one never returns, and joining it to a strand that isn't empty never gives a result. `equals`, `less` and `compare` return just when the two words settle the answer. `sort` and `sort_by` only read text through calls that never return for one. If `compact` returns, or `compact_with` for a walk over a list, the strand still isn't held.
-- **Building up a string.** If `s` is the last thing in the store, `store.join(s, store.add(piece))` stores only the piece, and its result is then the last thing.
+- **Building up a string.** If `s` is the last thing in the store, `store.join(s, store.add(piece))` stores only the piece, and its result is then the last thing. Joining any list of pieces from left to right, with nothing else stored meanwhile, adds no more bytes to the store than the result has.
 - **Failures.** `add` and `join` fail exactly when the result would be too long, and then leave the store as it was.
 - **No panics** in adding, reading, comparing, slicing within range, trimming, joining or changing case.
 

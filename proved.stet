@@ -66,6 +66,23 @@ pub fn building_up_stores_each_piece_once(edit store: Store, s: Strand, piece: [
   store.join(s, store.add(piece))
 }
 
+// Joining pieces that were all made first adds no more bytes to the store than the result has.
+pub fn joining_pieces_stores_at_most_the_result(edit store: Store, pieces: [Strand]) -> Strand
+    fails TooLong {
+  claim if succeeds { store.size() <= (old store).size() + result.size() }
+
+  var whole = Strand.empty()
+  for piece in pieces {
+    // Once anything is copied, the string is last in the store, so it's never copied again.
+    invariant store.size() == (old store).size()
+      or (store.ends_with(whole) and store.size() <= (old store).size() + whole.size())
+
+    whole = store.join(whole, piece)
+  }
+
+  whole
+}
+
 pub fn changing_case_never_panics(edit store: Store, s: Strand, is_lower: Bool) -> Strand {
   require store.holds(s)
   claim never panics

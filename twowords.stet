@@ -430,6 +430,10 @@ pub inline fn Store.join(edit self, a: Strand, b: Strand) -> Strand fails TooLon
     @ends_with(result) and @size() == (old self).size() + b.size()
   }
 
+  claim if succeeds and not identical(self, old self) {
+    @ends_with(result) and @size() <= (old self).size() + result.size()
+  }
+
   claim if succeeds and are_neighbors(a, b) {
     identical(self, old self) and result.address() == a.address()
   }
@@ -485,6 +489,10 @@ fn Store.join_long(edit self, a: Strand, b: Strand) -> Strand {
 
   claim if (old self).ends_with(a) {
     @ends_with(result) and @size() == (old self).size() + b.size()
+  }
+
+  claim if not identical(self, old self) {
+    @ends_with(result) and @size() <= (old self).size() + result.size()
   }
 
   claim if are_neighbors(a, b) {

@@ -131,6 +131,28 @@ test "building up one string from long pieces, added as they come, stores each o
   expect store.size() == 20 * line.size
 }
 
+test "4,000 lines that are trimmed first, and then joined, are copied once" {
+  var store = Store.new(), whole = Strand.empty()
+  lines = List.filled_by(4000, i => "Line number {10_000 + i} of the Report, padded")
+  pieces = lines.map(line => store.trim(store.add("  {line}  ")))
+  expect store.size() == 172_000
+
+  for piece in pieces { whole = store.join(whole, piece) }
+  expect whole.size() == 156_000 and store.size() <= 328_000
+  expect store.text(whole) == lines.join("")
+}
+
+// The picks can repeat a piece, and can start with neighbors or with the last thing in the store.
+test "joining any pieces adds at most the result's size" (samples: List<Sample>, picks: List<u8>) {
+  var store = Store.new(), whole = Strand.empty()
+  pieces = samples.first_items(4).map(sample => store.add(sample.bytes())) + [Strand.empty()]
+  size_before = store.size()
+  for pick in picks {
+    whole = store.join(whole, pieces[Int(pick) % pieces.size])
+    expect store.size() - size_before <= whole.size()
+  }
+}
+
 // The size is checked before any text is read, so the strand needn't have any.
 test "a join that's too long fails, and adds nothing" {
   var store = Store.new()
