@@ -307,6 +307,9 @@ pub inline fn Store.sort_by<T: Any>(self, edit items: [T], key: fn(T) -> Strand)
     if (old items).all(item => key(item).is_inline()) { a.is_inline() and b.is_inline() }
   } except [key]
 
+  // As in `sort`, text is only read by `stored`.
+  claim never uses buffer.touch except [Store.stored, key]
+
   prove if (old items).all(item => @holds(key(item))) {
     every a in items {
       every b in items { @sorts_before(key(a), key(b)) returns _ }
