@@ -106,6 +106,6 @@ Only tested, against plain lists of bytes:
 Checked at run time:
 - Slice ranges, that the store holds a strand whose text is needed, and that a second walk keeps no text that the first let go.
 - That the radix sort needs at most 128 levels, and that a store's addresses fit in 63 bits.
-- The 58 guards that `stet add` reports, on indexes and sums. Most are in the sorts and compactions. It doesn't use the longer proofs, so it also counts those in trimming, which are proved never to fail.
+- The 59 guards that `stet add` reports, on indexes and sums. Most are in the sorts and compactions. It doesn't use the longer proofs, so it also counts those in trimming, which are proved never to fail.
 
 test/costs.stet checks that calls which only need the ends of a huge string don't read the rest. slow/largest.stet tries a string of the largest size.
