@@ -13,6 +13,10 @@ None.
 7. Records that tie in `sort_by` stay in their order.
 8. If `holds` says false for a strand, no call gives me text for it, or an answer that it worked out from other text.
 9. Joining pieces that I already have, from left to right, never adds more bytes to the store than the result has.
+10. A dictionary has one entry for each distinct text in it, however that text was made, and a number never comes to stand for another text, whatever I enter, remove or compact.
+11. Entering a text that's already in the dictionary adds nothing to the store.
+12. Entering or looking up twelve bytes or fewer never touches the store, whatever else the dictionary has.
+13. A dictionary that was left out of a compaction, or is used with the wrong store, gives the right answer or panics, within the limit on telling stores apart. Entering or looking up a stale entry's text always panics.
 
 ## Other rules
 The owner has decided these:
@@ -30,3 +34,6 @@ A user would also notice these:
 - A call that fails with `TooLong` leaves the store as it was.
 - A join that's too long fails with `TooLong` even if a strand isn't held, since the sizes settle that.
 - A compaction panics for a strand whose place isn't all inside the store. Any other strand that isn't held stays so, and the bytes at its place are kept, as a survivor's are.
+- Looking up bytes that are too long for a strand gives none.
+- Keeping a dictionary that has a stale entry panics, as keeping that strand does. Remove the stale entries first.
+- Listing a dictionary in byte order needs an entry's text just when sorting its strands would. Listing from lowest to highest needs no store.
