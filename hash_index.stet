@@ -1,0 +1,72 @@
+// Finds the positions of a collection's items by their hashes. It never sees the items, so it can
+// grow, or forget one, without their text.
+//
+// It's a hash table with linear probing, and is at most half full. A search doesn't wrap around:
+// a run of slots that reaches the end of the list makes the list longer.
+
+// A Map has fewer entries than this, so it's never the position of one.
+const no_position: u32 = 0xffff_ffff
+
+internal data Slot { hash: u32, position: u32 }
+
+const free = Slot { hash: 0, position: no_position }
+
+inline fn Slot.is_free(self) -> Bool { @position == no_position }
+
+internal type Index { slots: List<Slot>, mask: u32, used: Int }
+
+internal fn Index.new() -> Index { Index { slots: [], mask: 0, used: 0 } }
+
+// Where the search for a hash starts.
+inline fn home(hash: u32, mask: u32) -> Size { Int(hash & mask) }
+
+// Returns a position that was added with this hash and passes the test, if there is one.
+internal inline fn Index.find(self, hash: u32, is_match: fn(u32) -> Bool) -> u32? {
+  for at in home(hash, @mask)..@slots.size {
+    slot = @slots[at]
+    if slot.is_free() { return none }
+    if slot.hash == hash and is_match(slot.position) { return slot.position }
+  }
+
+  none
+}
+
+// Adds a slot that the index doesn't have.
+internal fn Index.add(edit self, slot: Slot) {
+  if @used >= @mask / 2 and @mask < u32.max_value() { @grow() }
+  place(edit @slots, @mask, slot)
+  @used += 1
+}
+
+fn Index.grow(edit self) {
+  mask = (@mask << 1) | 15
+  var slots = List.filled(Int(mask) + 1, free)
+  for slot in @slots {
+    if not slot.is_free() { place(edit slots, mask, slot) }
+  }
+
+  self = Index { slots, mask, used: @used }
+}
+
+fn place(edit slots: List<Slot>, mask: u32, slot: Slot) {
+  var at = home(slot.hash, mask)
+  while at < slots.size and not slots[at].is_free() { at += 1 }
+  if at < slots.size { slots[at] = slot } else { slots.push(slot) }
+}
+
+// Removes a slot that the index has. Later slots move back into the gap, so that no marker is left
+// to slow down searches.
+internal fn Index.remove(edit self, slot: Slot) {
+  var gap = home(slot.hash, @mask)
+  while @slots[gap] != slot { gap += 1 }
+  @slots[gap] = free
+  for at in gap + 1..@slots.size {
+    if @slots[at].is_free() { break }
+    if home(@slots[at].hash, @mask) <= gap {
+      @slots.swap(gap, at)
+      gap = at
+    }
+  }
+
+  @used -= 1
+}
