@@ -1,0 +1,33 @@
+// Hashes of text, for a dictionary. Every byte counts. They have no secret key, so anyone can find
+// texts that collide.
+
+import ./strand { Strand }
+
+// These are arbitrary odd numbers, with about half of their bits set.
+const first_salt: u64 = 0xa076_1d64_78bd_642f
+const second_salt: u64 = 0xe703_7ed1_a0b4_28db
+const spread: u64 = 0x9e37_79b9_7f4a_7c15
+
+// Hashes an inline strand by its words, which are always the same for one text.
+internal inline fn of_short(s: Strand) -> u32 { finish(mix(s.head, s.tail)) }
+
+// Hashes text sixteen bytes at a time. The last words may overlap those before them.
+internal inline fn of_long(text: [u8]) -> u32 {
+  require text.size > strand.max_inline_size
+
+  last = max(text.size - 16, 0)
+  var state = u64(text.size) *% spread
+  for at in 0..last by 16 {
+    state = mix(text.load_le64(at), text.load_le64(at + 8) ^ state)
+  }
+
+  finish(mix(text.load_le64(last), text.load_le64(text.size - 8) ^ state))
+}
+
+// Folds the two halves of a 128-bit product together.
+inline fn mix(first: u64, second: u64) -> u64 {
+  (a, b) = (first ^ first_salt, second ^ second_salt)
+  a.mul_high(b) ^ (a *% b)
+}
+
+inline fn finish(state: u64) -> u32 { u32((state *% spread) >> 32) }

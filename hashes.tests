@@ -1,0 +1,23 @@
+fn of_any(text: [u8]) -> u32 {
+  if text.size <= 12 { of_short(strand.pack(text)) } else { of_long(text) }
+}
+
+test "every byte counts, and so does the size" {
+  (size, filling) = (each(0..=50), each(u8(0), u8('a'), u8(0xff)))
+  text = List.filled(size, filling)
+  expect of_any(text) != of_any(text + [filling])
+  for at in 0..size {
+    var changed = copy text
+    changed[at] ^= 0x20
+    expect of_any(changed) != of_any(text)
+  }
+}
+
+test "texts that start and end alike are spread as if at random" {
+  (before, after) = ("x".repeat(each(0, 4, 8, 13, 22)), "x".repeat(each(0, 4, 9, 40)))
+  var homes = Set<u32>()
+  for i in 0..2048 { homes.add(of_any("{before}{i.zero_pad(4)}{after}") & 4095) }
+
+  // Random hashes would have 1,612 different homes, give or take 15.
+  expect homes.size > 1550
+}
