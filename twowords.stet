@@ -3,11 +3,13 @@
 
 pub module
 
-part sweep, ties, proofs/sweep, proofs/ties, proofs/twowords
+part dictionary, sweep, ties, proofs/sweep, proofs/ties, proofs/twowords
 
 import parallel
 import u128 { U128 }
 import ./buffer { Buffer, is_untouched }
+import ./hash_index { Index, Slot }
+import ./hashes
 import ./lanes
 import ./proofs/shuffles
 import ./radix { Words }

@@ -1,0 +1,77 @@
+// Uses dictionaries as a user of the package.
+import twowords { Dictionary, Store }
+import ../samples { expect_panic, expect_text }
+
+const path = "/shop/items/1.html"
+const request = "GET /shop/items/1.html"
+const alice = "alice@example.com"
+const diary = "bob's private diary entry"
+
+data Column { store: Store, dictionary: Dictionary }
+
+fn Column.new(texts: [Str]) -> Column {
+  var column = Column { store: Store.new(), dictionary: Dictionary.new() }
+  for text in texts { _ = column.enter(text) }
+  column
+}
+
+fn Column.enter(edit self, text: [u8]) -> Int { @dictionary.enter(edit @store, text) }
+
+fn Column.look_up(self, text: [u8]) -> Int? { @dictionary.look_up(@store, text) }
+
+fn pears() -> Column { Column.new(["pear", path, "Pear", "", "pear\0"]) }
+
+test "each distinct text gets the next number, and is stored once" {
+  var column = Column.new([])
+  numbers = ["pear", path, "Pear", "pear", "", path, "pear\0"].map(text => column.enter(text))
+  expect numbers == [0, 1, 2, 0, 3, 1, 4]
+  expect column.dictionary.size() == 5 and column.store.size() == 18
+}
+
+test "only the texts and numbers of entries are found" {
+  column = pears()
+  expect column.look_up(path) == 1 and column.look_up("") == 3
+  expect column.look_up("/shop/items/2.html") is none and column.look_up("pea") is none
+  expect column.store.size() == 18
+  expect_text(column.store, column.dictionary.get(2) else panic("2 is an entry"), "Pear")
+  expect column.dictionary.get(each(5, -1, Int.min_value(), Int.max_value())) is none
+}
+
+test "a strand has the number of its text, however it was made" {
+  var column = pears()
+  whole = column.store.add(request)
+  expect column.store.size() == 40
+  expect column.dictionary.enter_strand(column.store, column.store.slice(whole, 4, 22)) == 1
+  expect column.dictionary.enter_strand(column.store, whole) == 5
+  joined = column.store.join(column.store.add("pe"), column.store.add("ar"))
+  expect column.dictionary.look_up_strand(column.store, joined) == 0
+  expect column.store.size() == 40
+}
+
+test "a strand that the store doesn't hold is refused, even if it's an entry's own" {
+  var first = Store.new(), second = Store.new(), dictionary = Dictionary.new()
+  s = first.add(alice)
+  _ = second.add(diary)
+  if each(false, true) { _ = dictionary.enter_strand(first, s) }
+  expect_panic(() => dictionary.look_up_strand(second, s))
+  expect_panic(() => {
+    var changing = copy dictionary
+    changing.enter_strand(second, s)
+  })
+}
+
+fn expect_refused(column: Column, text: Str) {
+  expect_panic(() => column.look_up(text))
+  expect_panic(() => {
+    var changing = copy column
+    changing.enter(text)
+  })
+}
+
+test "with the wrong store, an entry's long text isn't taken for a new one" {
+  var column = Column.new(["fig", alice])
+  column.store = Store.new()
+  _ = column.store.add(each("", diary, "alice@example"))
+  expect_refused(column, alice)
+  expect column.look_up("fig") == 0 and column.look_up(diary[..17]) is none
+}
