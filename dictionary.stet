@@ -2,6 +2,9 @@
 
 part of twowords
 
+// A column's texts tend to follow each other in memory, so this many bytes ahead are asked for.
+const column_lookahead = 2048
+
 // The hash is kept so that an entry can be removed without its text, which may be gone.
 type Entry { strand: Strand, hash: u32 }
 
@@ -66,9 +69,10 @@ inline fn Dictionary.find_short(self, s: Strand) -> Int? {
 inline fn Dictionary.find_long(self, store: Store, text: [u8], hash: u32) -> Int? {
   proved require text.size > max_inline_size
 
+  text.prefetch(column_lookahead)
   found = try @index.find(hash, position => {
     other = @entries.value_at(position).strand
-    other.size() == text.size and store.stored(other) == text
+    other.size() == text.size and lanes.are_equal(store.stored(other), text)
   })
 
   @entries.key_at(found)

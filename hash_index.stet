@@ -7,6 +7,10 @@
 // A Map has fewer entries than this, so it's never the position of one.
 const no_position: u32 = 0xffff_ffff
 
+// Up to this many slots, a table is at most an eighth full. It's in the cache, where most of a
+// search's time goes on a mispredicted branch if the first slot isn't the one.
+const max_sparse_size = 1 << 15
+
 internal data Slot { hash: u32, position: u32 }
 
 const free = Slot { hash: 0, position: no_position }
@@ -33,7 +37,8 @@ internal inline fn Index.find(self, hash: u32, is_match: fn(u32) -> Bool) -> u32
 
 // Adds a slot that the index doesn't have.
 internal fn Index.add(edit self, slot: Slot) {
-  if @used >= @mask / 2 and @mask < u32.max_value() { @grow() }
+  room = if @mask < max_sparse_size { @mask / 8 } else { @mask / 2 }
+  if @used >= room and @mask < u32.max_value() { @grow() }
   place(edit @slots, @mask, slot)
   @used += 1
 }

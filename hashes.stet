@@ -11,9 +11,27 @@ const spread: u64 = 0x9e37_79b9_7f4a_7c15
 // Hashes an inline strand by its words, which are always the same for one text.
 internal inline fn of_short(s: Strand) -> u32 { finish(mix(s.head, s.tail)) }
 
-// Hashes text sixteen bytes at a time. The last words may overlap those before them.
+// Hashes the text of a long strand. Three blocks that may overlap cover the usual sizes, with no
+// loop, and none of their products waits for another.
 internal inline fn of_long(text: [u8]) -> u32 {
   require text.size > strand.max_inline_size
+
+  if text.size < 16 or text.size > 48 { return finish(mix_all(text)) }
+  last = text.size - 16
+  ends = (mix_block(text, 0) +% u64(text.size)) ^ mix_block(text, last).rotate_left(42)
+  finish(ends ^ mix_block(text, last / 2).rotate_left(21))
+}
+
+inline fn mix_block(text: [u8], at: Int) -> u64 {
+  require 0 <= at <= text.size - 16
+
+  mix(text.load_le64(at), text.load_le64(at + 8))
+}
+
+// Takes sixteen bytes at a time. The last words may overlap those before them.
+// `simd` keeps it from being inlined, where its loop would take registers from the usual sizes.
+simd fn mix_all(text: [u8]) -> u64 {
+  require text.size >= 8
 
   last = max(text.size - 16, 0)
   var state = u64(text.size) *% spread
@@ -21,7 +39,7 @@ internal inline fn of_long(text: [u8]) -> u32 {
     state = mix(text.load_le64(at), text.load_le64(at + 8) ^ state)
   }
 
-  finish(mix(text.load_le64(last), text.load_le64(text.size - 8) ^ state))
+  mix(text.load_le64(last), text.load_le64(text.size - 8) ^ state)
 }
 
 // Folds the two halves of a 128-bit product together.

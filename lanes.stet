@@ -39,6 +39,22 @@ internal inline fn to_case(word: u64, case: Case) -> u64 {
   word ^ (wrong >> 2)  // The cases differ by 0x20.
 }
 
+// The same as `a == b`, but for the usual sizes of long labels it has no loop or call.
+internal inline fn are_equal(a: [u8], b: [u8]) -> Bool {
+  require a.size == b.size
+
+  if b.size < 16 or b.size > 48 { return a == b }
+  last = b.size - 16
+  (difference(a, b, 0) | difference(a, b, last / 2) | difference(a, b, last)) == 0
+}
+
+// Returns zero if these sixteen bytes are the same in both.
+inline fn difference(a: [u8], b: [u8], at: Int) -> u64 {
+  require a.size == b.size, 0 <= at <= a.size - 16
+
+  (a.load_le64(at) ^ b.load_le64(at)) | (a.load_le64(at + 8) ^ b.load_le64(at + 8))
+}
+
 // Whether `to_case` would leave the bytes as they are. The last word may overlap the one before it.
 internal inline fn is_in_case(bytes: [u8], case: Case) -> Bool {
   require bytes.size >= 8
