@@ -56,6 +56,38 @@ pub inline fn Dictionary.enter_strand(edit self, store: Store, s: Strand) -> Int
   @find_long(store, text, hash) else @insert(Entry { strand: s, hash })
 }
 
+// Removes the entry with this number, and returns whether there was one. Its number isn't used
+// again, and its text stays in the store until a compaction.
+pub fn Dictionary.remove(edit self, number: Int) -> ignorable Bool {
+  position = @entries.position(number) else return false
+  last = @entries.size - 1
+  @index.remove(Slot { hash: @entries.value_at(position).hash, position: u32(position) })
+
+  // The map moves its last entry into the gap.
+  if position != last {
+    hash = @entries.value_at(last).hash
+    @index.remove(Slot { hash, position: u32(last) })
+    @index.add(Slot { hash, position: u32(position) })
+  }
+
+  @entries.swap_remove(number)
+  true
+}
+
+// Returns the entries' numbers, from lowest to highest.
+pub fn Dictionary.numbers(self) -> List<Int> {
+  var numbers = @entries.keys()
+  numbers.sort()
+  numbers
+}
+
+// Returns the entries' numbers, in the byte order of their texts.
+pub fn Dictionary.numbers_by_text(self, store: Store) -> List<Int> {
+  var numbered = @entries.map((number, entry) => (number, entry.strand))
+  store.sort_by(edit numbered, pair => pair.1)
+  numbered.map(pair => pair.0)
+}
+
 inline fn Dictionary.enter_short(edit self, s: Strand) -> Int {
   @find_short(s) else @insert(Entry { strand: s, hash: hashes.of_short(s) })
 }

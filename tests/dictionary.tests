@@ -75,3 +75,21 @@ test "with the wrong store, an entry's long text isn't taken for a new one" {
   expect_refused(column, alice)
   expect column.look_up("fig") == 0 and column.look_up(diary[..17]) is none
 }
+
+test "numbers are listed from lowest to highest, or in byte order" {
+  column = pears()
+  expect column.dictionary.numbers() == [0, 1, 2, 3, 4]
+  expect column.dictionary.numbers_by_text(column.store) == [3, 1, 2, 0, 4]
+  expect Dictionary.new().numbers_by_text(column.store).is_empty()
+}
+
+test "a removed entry's number isn't given out again" {
+  var column = pears()
+  (number, text) = each((1, path), (4, "pear\0"))
+  expect column.dictionary.remove(number)
+  expect not column.dictionary.remove(each(number, -1, 5))
+  expect column.dictionary.get(number) is none and column.look_up(text) is none
+  expect column.dictionary.size() == 4
+  expect column.enter(text) == 5
+  expect column.dictionary.numbers() == [0, 1, 2, 3, 4, 5].filter(other => other != number)
+}
