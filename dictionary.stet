@@ -88,6 +88,13 @@ pub fn Dictionary.numbers_by_text(self, store: Store) -> List<Int> {
   numbered.map(pair => pair.0)
 }
 
+// Has all of a dictionary's entries survive the compaction. It panics if one is already stale.
+pub fn Keeper.keep_dictionary(edit self, edit dictionary: Dictionary) {
+  for position in 0..dictionary.entries.size {
+    @keep(edit dictionary.entries.value_at(position).strand)
+  }
+}
+
 inline fn Dictionary.enter_short(edit self, s: Strand) -> Int {
   @find_short(s) else @insert(Entry { strand: s, hash: hashes.of_short(s) })
 }

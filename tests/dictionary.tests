@@ -1,5 +1,5 @@
 // Uses dictionaries as a user of the package.
-import twowords { Dictionary, Store }
+import twowords { Dictionary, Store, Strand }
 import ../samples { expect_panic, expect_text }
 
 const path = "/shop/items/1.html"
@@ -18,6 +18,10 @@ fn Column.new(texts: [Str]) -> Column {
 fn Column.enter(edit self, text: [u8]) -> Int { @dictionary.enter(edit @store, text) }
 
 fn Column.look_up(self, text: [u8]) -> Int? { @dictionary.look_up(@store, text) }
+
+fn Column.compact(edit self) {
+  @store.compact_with((edit keeper) => keeper.keep_dictionary(edit @dictionary))
+}
 
 fn pears() -> Column { Column.new(["pear", path, "Pear", "", "pear\0"]) }
 
@@ -92,4 +96,73 @@ test "a removed entry's number isn't given out again" {
   expect column.dictionary.size() == 4
   expect column.enter(text) == 5
   expect column.dictionary.numbers() == [0, 1, 2, 3, 4, 5].filter(other => other != number)
+}
+
+test "a kept dictionary's entries survive, and a removed one doesn't" {
+  var column = pears()
+  whole = column.store.add(request)
+  expect column.dictionary.enter_strand(column.store, whole) == 5
+  expect column.dictionary.remove(1)
+  expect not column.dictionary.remove(1)
+  expect column.dictionary.get(1) is none and column.look_up(path) is none
+  column.compact()
+  expect column.store.size() == 22 and column.look_up(request) == 5
+  expect column.enter(path) == 6
+  expect column.store.size() == 40 and column.dictionary.numbers() == [0, 2, 3, 4, 5, 6]
+}
+
+test "dictionaries and strands share a store through a compaction" {
+  var store = Store.new(), first = Dictionary.new(), second = Dictionary.new()
+  _ = store.add(diary)
+  var s = store.add(alice)
+  _ = first.enter(edit store, "x")
+  _ = first.enter_strand(store, s)
+  _ = second.enter_strand(store, s)
+  visits = each(1, 2)
+  store.compact_with((edit keeper) => {
+    for _ in 0..visits { keeper.keep_dictionary(edit first) }
+    keeper.keep_dictionary(edit second)
+    keeper.keep(edit s)
+  })
+
+  expect store.size() == 17
+  expect first.look_up_strand(store, s) == 1 and first.look_up(store, alice) == 1
+  expect second.look_up_strand(store, s) == 0 and second.look_up(store, alice) == 0
+}
+
+test "a dictionary that's left out has stale entries, until they're removed" {
+  var column = Column.new(["fig", alice]), nothing = List<Strand>()
+  if each(false, true) {
+    column.store.compact(edit nothing)
+  } else {
+    column.store.compact_with((edit _keeper) => {})
+  }
+
+  expect column.look_up("fig") == 0
+  expect column.enter("kiwi") == 2
+  expect column.dictionary.get(1) is some(stale) and not column.store.holds(stale)
+  expect_refused(column, alice)
+
+  // The same text in the same place doesn't bring the entry back.
+  again = column.store.add(alice)
+  expect_panic(() => column.dictionary.look_up_strand(column.store, again))
+  expect_panic(() => {
+    var changing = copy column
+    changing.compact()
+  })
+
+  expect column.dictionary.remove(1)
+  expect column.look_up(alice) is none
+  expect column.enter(alice) == 3
+  column.compact()
+  expect column.dictionary.numbers_by_text(column.store) == [3, 0, 2]
+}
+
+test "stale entries are listed in byte order only if their first four bytes settle it" {
+  var column = Column.new([diary, alice, "alice"])
+  column.store.compact_with((edit _keeper) => {})
+  expect column.dictionary.numbers() == [0, 1, 2]
+  expect_panic(() => column.dictionary.numbers_by_text(column.store))
+  column.dictionary.remove(2)
+  expect column.dictionary.numbers_by_text(column.store) == [1, 0]
 }
