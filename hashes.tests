@@ -1,3 +1,5 @@
+import ./samples { colliding }
+
 fn of_any(text: [u8]) -> u32 {
   if text.size <= 12 { of_short(strand.pack(text)) } else { of_long(text) }
 }
@@ -21,3 +23,6 @@ test "texts that start and end alike are spread as if at random" {
   // Random hashes would have 1,612 different homes, give or take 15.
   expect homes.size > 1550
 }
+
+// Other tests rely on this.
+expect colliding.all(((a, b)) => of_any(a) == of_any(b))

@@ -41,3 +41,10 @@ pub fn expect_panic<R: Copy + Owned, E: Copy>(call: concurrent fn() -> R fails E
 
 // Whether two strands have the same first four bytes, padded with zeros.
 pub fn start_alike(a: Strand, b: Strand) -> Bool { a.prefix() == b.prefix() }
+
+// Each of these pairs has one hash. The first is short, the second long, and the third mixed.
+pub const colliding: List<(Text, Text)> = [
+  ("tag-110377", "tag-148184"),
+  ("/shop/items/177652.html", "/shop/items/199899.html"),
+  ("tag-175161", "/shop/items/70269.html"),
+]

@@ -1,6 +1,6 @@
 // Uses dictionaries as a user of the package.
 import twowords { Dictionary, Store, Strand }
-import ../samples { expect_panic, expect_text }
+import ../samples { colliding, expect_panic, expect_text }
 
 const path = "/shop/items/1.html"
 const request = "GET /shop/items/1.html"
@@ -165,4 +165,23 @@ test "stale entries are listed in byte order only if their first four bytes sett
   expect_panic(() => column.dictionary.numbers_by_text(column.store))
   column.dictionary.remove(2)
   expect column.dictionary.numbers_by_text(column.store) == [1, 0]
+}
+
+test "texts with the same hash are different entries" {
+  (a, b) = colliding[each(0..colliding.size)]
+  (first, second) = each((a, b), (b, a))
+  var column = Column.new([first])
+  expect column.look_up(second) is none
+  expect column.enter(second) == 1
+  expect column.look_up(first) == 0
+  column.dictionary.remove(0)
+  expect column.look_up(first) is none and column.look_up(second) == 1
+}
+
+test "a short text doesn't need a stale entry that has its hash" {
+  (short, long) = colliding[2]
+  var column = Column.new([long])
+  column.store.compact_with((edit _keeper) => {})
+  expect column.enter(short) == 1
+  expect column.look_up(short) == 1
 }
