@@ -1,6 +1,6 @@
 // Runs a string of the largest size through each call. It needs about 14 GiB of memory, which is
 // why it isn't in test/.
-import twowords { Store, Strand, max_size }
+import twowords { Dictionary, Store, Strand, max_size }
 
 fn check(what: Str, is_right: Bool) {
   if not is_right { panic("wrong: {what}") }
@@ -22,7 +22,30 @@ fn add_largest(edit store: Store) -> Strand {
   store.add(bytes[..max_size])
 }
 
+fn number_largest() {
+  var store = Store.new(), dictionary = Dictionary.new()
+  bytes = List.filled(max_size + 1, u8('a'))
+  is_refused = {
+    _ = dictionary.enter(edit store, bytes)
+    false
+  } catch e {
+    e.size == max_size + 1
+  }
+
+  check(
+    "one byte too many isn't entered",
+    is_refused and store.size() == 0 and dictionary.size() == 0,
+  )
+  check("enter", dictionary.enter(edit store, bytes[..max_size]) == 0)
+  check("enter again", dictionary.enter(edit store, bytes[1..]) == 0 and store.size() == max_size)
+  check("look up one byte too many", dictionary.look_up(store, bytes) is none)
+  store.compact_with((edit keeper) => keeper.keep_dictionary(edit dictionary))
+  check("look up", dictionary.get(0) is some(s) and dictionary.look_up_strand(store, s) == 0)
+}
+
 fn main() {
+  number_largest()
+
   var store = Store.new()
   largest = add_largest(edit store)
   trimmed = store.trim(largest)

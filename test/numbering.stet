@@ -1,0 +1,75 @@
+// Runs a million texts through a dictionary. Each check takes under a second if a call's steps
+// don't grow, and many minutes if they do, so the time limit suits any machine.
+import twowords { Dictionary, Store }
+
+const count = 1_000_000
+
+fn check(what: Str, is_right: Bool) {
+  if is_right { return }
+  Console.print("wrong: {what}")
+  panic("a check failed")
+}
+
+// Checks a step for each i below `count`, and prints the time.
+fn check_each<E>(what: Str, is_right: fn(Int) -> Bool fails E) fails E {
+  start = Clock.monotonic()
+  for i in 0..count {
+    check(what, is_right(i))
+    if i % 1000 == 0 {
+      check("the time for {what}", Clock.monotonic() - start < 20s)
+    }
+  }
+
+  Console.print("ok: {what}, in {(Clock.monotonic() - start).ms()} ms")
+}
+
+fn path(item: Int) -> Text { "/shop/catalogue/items/{item}.html" }
+
+fn enter_repeats() {
+  var store = Store.new(), paths = Dictionary.new()
+  check_each("repeated paths", i => paths.enter(edit store, path(100_000 + i % 5000)) == i % 5000)
+  check("the size of repeated paths", store.size() == 165_000 and paths.size() == 5000)
+}
+
+fn fill_and_empty() {
+  var store = Store.new(), paths = Dictionary.new()
+  check_each("distinct paths", i => paths.enter(edit store, path(1_000_000 + i)) == i)
+  check("the size of distinct paths", store.size() == 34_000_000 and paths.size() == count)
+
+  store.compact_with((edit keeper) => keeper.keep_dictionary(edit paths))
+  check_each("looking up", i => paths.look_up(store, path(1_000_000 + i)) == i)
+  check_each("missing paths", i => paths.look_up(store, path(2_000_000 + i)) is none)
+  in_order = List.filled_by(count, i => i)
+  check("listing", paths.numbers() == in_order and paths.numbers_by_text(store) == in_order)
+
+  store.compact_with((edit _keeper) => {})
+  check_each("removing stale entries", i => paths.remove(i))
+  check("starting again", paths.size() == 0 and paths.enter(edit store, path(1_000_000)) == count)
+}
+
+// Only the latest `window` texts are kept.
+fn come_and_go(margin: Str, window: Int) {
+  var store = Store.new(), latest = Dictionary.new()
+  check_each("a window of {window}, with {margin.size} bytes alike at each end", i => {
+    latest.enter(edit store, "{margin}{i}{margin}") == i
+      and latest.remove(i - window) == (i >= window)
+  })
+}
+
+fn enter_one_text_again() {
+  var store = Store.new(), paths = Dictionary.new()
+  check_each(
+    "one text that comes and goes",
+    i => paths.enter(edit store, path(0)) == i and paths.remove(i),
+  )
+}
+
+fn main() {
+  enter_repeats()
+  fill_and_empty()
+  for margin in [3, 16, 50] {
+    for window in [1000, 262_000] { come_and_go("x".repeat(margin), window) }
+  }
+
+  enter_one_text_again()
+}
