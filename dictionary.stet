@@ -5,8 +5,13 @@ part of twowords
 // A column's texts tend to follow each other in memory, so this many bytes ahead are asked for.
 const column_lookahead = 2048
 
-// The hash is kept so that an entry can be removed without its text, which may be gone.
-type Entry { strand: Strand, hash: u32 }
+// The hash is kept so that an entry can be removed without its text, which may be gone. For the
+// claims, it also has the text that was entered.
+type Entry { strand: Strand, hash: u32, text: ProofOnly<List<u8>> }
+
+spec fn Entry.is_right(self) -> Bool {
+  @strand.stands_for(@text) and hashes.is_hash(@hash, @strand, @text)
+}
 
 // Gives each distinct text a number, counting from 0. Its long texts are in a store, so always use
 // it with the same one.
@@ -18,8 +23,83 @@ pub type Dictionary {
   index: Index,
   next_number: Int,
 }
+  claim every number, entry in @entries { number < @next_number and entry.is_right() }
+  claim is_index_of(@index, @entries)
+  // A number never comes to stand for another text.
+  claim every pub method { @follows(old self) }
+
+spec fn is_index_of(index: Index, entries: Map<Int, Entry>) -> Bool {
+  (every at in 0..entries.size {
+    index.has(Slot { hash: entries.value_at(at).hash, position: u32(at) })
+  })
+    and every slot: Slot {
+      if index.has(slot) {
+        slot.position < entries.size and slot.hash == entries.value_at(slot.position).hash
+      }
+    }
+}
+
+// Whether there's an entry with this number, and it was entered with this text.
+pub spec fn Dictionary.stands_for(self, number: Int, text: [u8]) -> Bool {
+  @entries.get(number) is some(entry) and entry.text == text
+}
+
+pub spec fn Dictionary.has_text(self, text: [u8]) -> Bool {
+  any _, entry in @entries { entry.text == text }
+}
+
+// Whether no two entries have the same text.
+pub spec fn Dictionary.is_distinct(self) -> Bool {
+  every a, first in @entries {
+    every b, second in @entries { a == b or first.text != second.text }
+  }
+}
+
+// Whether each entry has the text that it had earlier, or a number that hadn't been given out.
+pub spec fn Dictionary.follows(self, earlier: Dictionary) -> Bool {
+  @next_number >= earlier.next_number and every number, entry in @entries {
+    number >= earlier.next_number or earlier.stands_for(number, entry.text)
+  }
+}
+
+// Whether this is an earlier dictionary with one more entry, which got the next number.
+pub spec fn Dictionary.adds_to(self, earlier: Dictionary, number: Int) -> Bool {
+  number == earlier.next_number
+    and @next_number == number + 1
+    and @size() == earlier.size() + 1
+    and @differs_only_at(number, earlier)
+}
+
+pub spec fn Dictionary.differs_only_at(self, number: Int, earlier: Dictionary) -> Bool {
+  every other: Int {
+    other == number or identical(@entries.get(other), earlier.entries.get(other))
+  }
+}
+
+// Whether each entry has its text in this store, or was left out of one of its compactions.
+pub spec fn Dictionary.belongs_to(self, store: Store) -> Bool {
+  every _, entry in @entries {
+    store.reads(entry.strand, entry.text) or store.is_stale(entry.strand)
+  }
+}
+
+// Whether a store holds some entry, but has other text for it. That's the limit on telling stores
+// apart, and it can't happen with the store that a dictionary belongs to.
+pub spec fn Store.misreads(self, dictionary: Dictionary) -> Bool {
+  any _, entry in dictionary.entries {
+    @holds(entry.strand) and @text_of(entry.strand) != entry.text
+  }
+}
+
+// Whether this is the right result of looking up a text. A stale entry's text has none.
+pub spec fn Dictionary.is_answer(self, store: Store, text: [u8], answer: Int?) -> Bool {
+  number = answer else return not @has_text(text)
+  @stands_for(number, text) and @get(number) is some(s) and store.reads(s, text)
+}
 
 pub fn Dictionary.new() -> Dictionary {
+  claim result.size() == 0 and result.next_number == 0
+
   Dictionary { entries: Map(), index: Index.new(), next_number: 0 }
 }
 
@@ -31,34 +111,81 @@ pub fn Dictionary.get(self, number: Int) -> Strand? { @entries.get(number)?.stra
 
 // Returns the number of a text, or none if it isn't in the dictionary.
 pub inline fn Dictionary.look_up(self, store: Store, bytes: [u8]) -> Int? {
+  claim if bytes.size <= 12 { is_untouched() }
+  claim store.misreads(self) or @is_answer(store, bytes, result)
+
   if bytes.size <= max_inline_size { return @find_short(strand.pack(bytes)) }
   @find_long(store, bytes, hashes.of_long(bytes))
 }
 
 // The same as `look_up`, for the text of a strand.
 pub inline fn Dictionary.look_up_strand(self, store: Store, s: Strand) -> Int? {
+  claim if s.is_inline() { is_untouched() }
+  claim store.holds(s)
+  claim store.misreads(self) or @is_answer(store, store.text_of(s), result)
+
   if s.is_inline() { @find_short(s) } else { @look_up(store, store.stored(s)) }
 }
 
 // Returns the number of a text, which gets the next one if it's new. Only new long text is stored.
 pub inline fn Dictionary.enter(edit self, edit store: Store, bytes: [u8]) -> Int fails TooLong {
+  claim if bytes.size <= 12 { is_untouched() }
+  claim fails == (bytes.size > max_size)
+  claim if fails { identical(self, old self) and identical(store, old store) }
+  claim store.extends(old store)
+  claim if (old self).belongs_to(old store) { @belongs_to(store) }
+  claim if succeeds and not (old store).misreads(old self) {
+    @has_entered(old self, store, bytes, result)
+  }
+
+  claim if succeeds and not (old store).misreads(old self) {
+    if bytes.size <= 12 or (old self).has_text(bytes) {
+      identical(store, old store)
+    } else {
+      store.size() == (old store).size() + bytes.size
+    }
+  }
+
   if bytes.size <= max_inline_size { return @enter_short(strand.pack(bytes)) }
   hash = hashes.of_long(bytes)
-  @find_long(store, bytes, hash) else @insert(Entry { strand: store.add(bytes), hash })
+  @find_long(store, bytes, hash)
+    else @insert(Entry { strand: store.add(bytes), hash, text: proof_only(bytes) })
 }
 
 // The same as `enter`, for the text of a strand. A new entry shares that text, so nothing is
 // stored.
 pub inline fn Dictionary.enter_strand(edit self, store: Store, s: Strand) -> Int {
+  claim if s.is_inline() { is_untouched() }
+  claim store.holds(s)
+  claim if (old self).belongs_to(store) { @belongs_to(store) }
+  claim store.misreads(old self) or @has_entered(old self, store, store.text_of(s), result)
+
   if s.is_inline() { return @enter_short(s) }
   text = store.stored(s)
   hash = hashes.of_long(text)
-  @find_long(store, text, hash) else @insert(Entry { strand: s, hash })
+  @find_long(store, text, hash) else @insert(Entry { strand: s, hash, text: proof_only(text) })
+}
+
+// Whether this dictionary and number are the right result of entering a text in an earlier one.
+pub spec fn Dictionary.has_entered(
+  self,
+  earlier: Dictionary,
+  store: Store,
+  text: [u8],
+  number: Int,
+) -> Bool {
+  @is_answer(store, text, number)
+    and (if earlier.is_distinct() { @is_distinct() })
+    and if earlier.has_text(text) { identical(self, earlier) } else { @adds_to(earlier, number) }
 }
 
 // Removes the entry with this number, and returns whether there was one. Its number isn't used
 // again, and its text stays in the store until a compaction.
 pub fn Dictionary.remove(edit self, number: Int) -> ignorable Bool {
+  claim result == ((old self).get(number) is not none)
+  claim @get(number) is none and @differs_only_at(number, old self)
+  claim @size() == (old self).size() - Int(result) and @next_number == old @next_number
+
   position = @entries.position(number) else return false
   last = @entries.size - 1
   @index.remove(Slot { hash: @entries.value_at(position).hash, position: u32(position) })
@@ -76,6 +203,8 @@ pub fn Dictionary.remove(edit self, number: Int) -> ignorable Bool {
 
 // Returns the entries' numbers, from lowest to highest.
 pub fn Dictionary.numbers(self) -> List<Int> {
+  claim is_permutation(result, @entries.keys()) and result.is_sorted()
+
   var numbers = @entries.keys()
   numbers.sort()
   numbers
@@ -96,17 +225,32 @@ pub fn Keeper.keep_dictionary(edit self, edit dictionary: Dictionary) {
 }
 
 inline fn Dictionary.enter_short(edit self, s: Strand) -> Int {
-  @find_short(s) else @insert(Entry { strand: s, hash: hashes.of_short(s) })
+  proved require s.is_inline()
+
+  @find_short(s)
+    else @insert(Entry { strand: s, hash: hashes.of_short(s), text: proof_only(s.inline_text()) })
 }
 
 inline fn Dictionary.find_short(self, s: Strand) -> Int? {
+  proved require s.is_inline()
+  claim if result is some(number) { @get(number) == s and @stands_for(number, s.inline_text()) }
+  claim if result is none { not @has_text(s.inline_text()) }
+
+  prove every at in 0..@entries.size {
+    if @entries.value_at(at).text == s.inline_text() { @entries.value_at(at).strand == s }
+  } by {
+    strand.same_text(@entries.value_at(at).strand, s, s.inline_text(), s.inline_text())
+  }
+
   found = try @index.find(hashes.of_short(s), position => @entries.value_at(position).strand == s)
   @entries.key_at(found)
 }
 
 // An entry with this size and hash has to be read, so it panics if the store doesn't hold one.
 inline fn Dictionary.find_long(self, store: Store, text: [u8], hash: u32) -> Int? {
-  proved require text.size > max_inline_size
+  proved require text.size > max_inline_size, hash == hashes.of_long(text)
+  claim if result is some(number) { @get(number) is some(s) and store.reads(s, text) }
+  claim if result is none { store.misreads(self) or not @has_text(text) }
 
   text.prefetch(column_lookahead)
   found = try @index.find(hash, position => {
@@ -119,6 +263,9 @@ inline fn Dictionary.find_long(self, store: Store, text: [u8], hash: u32) -> Int
 
 // Adds an entry for a text that has none, and returns its number.
 fn Dictionary.insert(edit self, entry: Entry) -> Int {
+  proved require entry.is_right()
+  claim @adds_to(old self, result) and identical(@entries.get(result), some(entry))
+
   number = @next_number
   @next_number += 1
   @entries[number] = entry

@@ -8,6 +8,11 @@ const first_salt: u64 = 0xa076_1d64_78bd_642f
 const second_salt: u64 = 0xe703_7ed1_a0b4_28db
 const spread: u64 = 0x9e37_79b9_7f4a_7c15
 
+// Whether this is the hash of a text, given a strand that stands for it.
+internal spec fn is_hash(hash: u32, s: Strand, text: [u8]) -> Bool {
+  s.size() == text.size and hash == if s.is_inline() { of_short(s) } else { of_long(text) }
+}
+
 // Hashes an inline strand by its words, which are always the same for one text.
 internal inline fn of_short(s: Strand) -> u32 { finish(mix(s.head, s.tail)) }
 
@@ -15,6 +20,7 @@ internal inline fn of_short(s: Strand) -> u32 { finish(mix(s.head, s.tail)) }
 // loop, and none of their products waits for another.
 internal inline fn of_long(text: [u8]) -> u32 {
   require text.size > strand.max_inline_size
+  claim never panics
 
   if text.size < 16 or text.size > 48 { return finish(mix_all(text)) }
   last = text.size - 16

@@ -42,6 +42,7 @@ internal inline fn to_case(word: u64, case: Case) -> u64 {
 // The same as `a == b`, but for the usual sizes of long labels it has no loop or call.
 internal inline fn are_equal(a: [u8], b: [u8]) -> Bool {
   require a.size == b.size
+  claim result == (a == b)
 
   if b.size < 16 or b.size > 48 { return a == b }
   last = b.size - 16
@@ -51,6 +52,7 @@ internal inline fn are_equal(a: [u8], b: [u8]) -> Bool {
 // Returns zero if these sixteen bytes are the same in both.
 inline fn difference(a: [u8], b: [u8], at: Int) -> u64 {
   require a.size == b.size, 0 <= at <= a.size - 16
+  claim (result == 0) == every i in at..at + 16 { a[i] == b[i] }
 
   (a.load_le64(at) ^ b.load_le64(at)) | (a.load_le64(at + 8) ^ b.load_le64(at + 8))
 }
