@@ -83,6 +83,11 @@ pub spec fn Dictionary.belongs_to(self, store: Store) -> Bool {
   }
 }
 
+// The same, with no stale entries.
+pub spec fn Dictionary.is_held_by(self, store: Store) -> Bool {
+  every _, entry in @entries { store.reads(entry.strand, entry.text) }
+}
+
 // Whether a store holds some entry, but has other text for it. That's the limit on telling stores
 // apart, and it can't happen with the store that a dictionary belongs to.
 pub spec fn Store.misreads(self, dictionary: Dictionary) -> Bool {
@@ -212,6 +217,17 @@ pub fn Dictionary.numbers(self) -> List<Int> {
 
 // Returns the entries' numbers, in the byte order of their texts.
 pub fn Dictionary.numbers_by_text(self, store: Store) -> List<Int> {
+  claim is_permutation(result, @entries.keys())
+  claim if @is_held_by(store) {
+    every j in 0..result.size {
+      every i in 0..j {
+        @entries.get(result[i]) is some(a)
+          and @entries.get(result[j]) is some(b)
+          and a.text <= b.text
+      }
+    }
+  }
+
   var numbered = @entries.map((number, entry) => (number, entry.strand))
   store.sort_by(edit numbered, pair => pair.1)
   numbered.map(pair => pair.0)
@@ -219,9 +235,41 @@ pub fn Dictionary.numbers_by_text(self, store: Store) -> List<Int> {
 
 // Has all of a dictionary's entries survive the compaction. It panics if one is already stale.
 pub fn Keeper.keep_dictionary(edit self, edit dictionary: Dictionary) {
+  claim @has_kept(old self, dictionary.entries, (old dictionary).entries, dictionary.size())
+  claim dictionary.next_number == (old dictionary).next_number
+
   for position in 0..dictionary.entries.size {
+    invariant @has_kept(old self, dictionary.entries, (old dictionary).entries, position)
+
     @keep(edit dictionary.entries.value_at(position).strand)
   }
+}
+
+// What `keep` claims, for each of the first `count` entries. Nothing but their addresses changes.
+spec fn Keeper.has_kept(
+  self,
+  start: Keeper,
+  entries: Map<Int, Entry>,
+  earlier: Map<Int, Entry>,
+  count: Int,
+) -> Bool {
+  is_finding = start.pass is :finding(_)
+  identical(@before, start.before)
+    and (if is_finding { @pass is :finding(_) } else { identical(self, start) })
+    and entries.size == earlier.size
+    and every at in 0..entries.size {
+      (entry, was) = (entries.value_at(at), earlier.value_at(at))
+      entries.key_at(at) == earlier.key_at(at)
+        and entry.text == was.text
+        and entry.hash == was.hash
+        and entry.is_right()
+        and (at >= count or not @before.is_stale(was.strand))
+        and if is_finding or at >= count {
+          entry.strand == was.strand
+        } else {
+          if @before.reads(was.strand, was.text) { @after.reads(entry.strand, was.text) }
+        }
+    }
 }
 
 inline fn Dictionary.enter_short(edit self, s: Strand) -> Int {

@@ -1,6 +1,6 @@
 // Rules about several calls, in a caller's words. The claims on each call are about calls that
 // return, so these also say that a strand which the store holds never makes one panic.
-import ./twowords { Order, Store, Strand, TooLong }
+import ./twowords { Dictionary, Order, Store, Strand, TooLong }
 import ./strand
 
 // Two texts compare as their bytes do, whatever else is in the store.
@@ -102,4 +102,65 @@ pub fn compacting_is_safe(edit store: Store, kept: Strand, dropped: Strand, late
   store.compact(edit strands)
   _ = store.add(later)
   store.bytes(strands[0]) == text and not store.holds(dropped)
+}
+
+// A dictionary's own store never misreads it, however much is added to that store.
+pub proof fn own_store_reads_a_dictionary(dictionary: Dictionary, earlier: Store, later: Store) {
+  require dictionary.belongs_to(earlier), later.extends(earlier)
+  claim dictionary.belongs_to(later) and not later.misreads(dictionary)
+}
+
+// Each call gives a dictionary that follows the one before, so this holds over any number of calls.
+pub proof fn a_number_keeps_its_text(
+  first: Dictionary,
+  second: Dictionary,
+  third: Dictionary,
+  number: Int,
+  text: [u8],
+) {
+  require second.follows(first), third.follows(second)
+  claim third.follows(first)
+  claim if first.stands_for(number, text) {
+    third.stands_for(number, text) or third.get(number) is none
+  }
+}
+
+// Once a text is entered, it has that number as bytes or as any strand, and isn't stored again.
+pub fn a_text_is_entered_once(edit dictionary: Dictionary, edit store: Store, s: Strand) -> Bool
+    fails TooLong {
+  proved require dictionary.belongs_to(store), dictionary.is_distinct()
+  claim succeeds and result and identical(store, old store)
+
+  number = dictionary.enter_strand(store, s)
+  bytes = store.bytes(s)
+  dictionary.look_up(store, bytes) == number and dictionary.enter(edit store, bytes) == number
+}
+
+pub fn removing_keeps_a_dictionary_sound(edit dictionary: Dictionary, store: Store, number: Int) {
+  proved require dictionary.belongs_to(store), dictionary.is_distinct()
+  claim dictionary.belongs_to(store) and dictionary.is_distinct()
+
+  dictionary.remove(number)
+}
+
+// Looking up an entry's text only returns if the store holds that entry.
+pub fn a_stale_entry_is_never_missed(
+  dictionary: Dictionary,
+  store: Store,
+  number: Int,
+  text: [u8],
+) -> Int? {
+  proved require not store.misreads(dictionary),
+    dictionary.is_distinct(),
+    dictionary.stands_for(number, text)
+  claim result == number and dictionary.get(number) is some(s) and store.holds(s)
+
+  dictionary.look_up(store, text)
+}
+
+pub fn looking_up_never_panics(dictionary: Dictionary, store: Store, text: [u8]) -> Int? {
+  proved require text.size <= 12 or dictionary.is_held_by(store)
+  claim never panics
+
+  dictionary.look_up(store, text)
 }

@@ -3,7 +3,7 @@
 
 pub module
 
-part dictionary, sweep, ties, proofs/sweep, proofs/ties, proofs/twowords
+part dictionary, sweep, ties, proofs/dictionary, proofs/sweep, proofs/ties, proofs/twowords
 
 import parallel
 import u128 { U128 }
