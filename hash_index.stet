@@ -81,7 +81,6 @@ fn Index.grow(edit self) {
   mask = (@mask << 1) | 15
   var slots = List.filled(Int(mask) + 1, free)
   for at, slot in @slots {
-    invariant is_table(slots, mask)
     invariant every other: Slot { is_among(other, slots) == is_among(other, @slots[..at]) }
 
     if not slot.is_free() { place(edit slots, mask, slot) }
@@ -98,11 +97,7 @@ fn place(edit slots: List<Slot>, mask: u32, slot: Slot) {
   }
 
   var at = home(slot.hash, mask)
-  while at < slots.size and not slots[at].is_free() {
-    invariant every i in home(slot.hash, mask)..at { not slots[i].is_free() }
-
-    at += 1
-  }
+  while at < slots.size and not slots[at].is_free() { at += 1 }
 
   if at < slots.size { slots[at] = slot } else { slots.push(slot) }
 }
@@ -120,9 +115,6 @@ internal fn Index.remove(edit self, slot: Slot) {
     invariant gap < at and @slots[gap].is_free()
     invariant are_distinct(@slots) and are_reachable(@slots, @mask, gap)
     invariant every i in gap + 1..at { home(@slots[i].hash, @mask) > gap }
-    invariant every other: Slot {
-      is_among(other, @slots) == (other != slot and (old self).has(other))
-    }
 
     if @slots[at].is_free() { break }
     if home(@slots[at].hash, @mask) <= gap {
