@@ -63,6 +63,33 @@ A compaction that's handed such a strand panics, or leaves it not held.
 
 There's one limit. Where another store, or a saved copy, has text with the same first four bytes at the same place, `holds` can't tell. If that store has enough bytes from there on, `holds` says true, and calls read those bytes. So if you undo by putting back a saved store, drop the strands that you've made since.
 
+## Dictionaries
+A `Dictionary` gives each distinct text a number, counting from 0, so that you store it once and count in a plain list. Its long texts are in one of your stores, which other dictionaries and strands may share.
+
+```stet
+var store = Store.new(), paths = Dictionary.new(), visits = List<Int>()
+for line in log.lines() {
+  number = paths.enter(edit store, line)
+  if number == visits.size { visits.push(0) }
+  visits[number] += 1
+}
+```
+
+| Call | What it does |
+|-|-|
+| `d.enter(edit store, bytes)` | Gives the text's number, which is the next one if it's new. Only new long text is stored. It fails with `TooLong` as `add` does. |
+| `d.enter_strand(store, s)` | The same for a strand. It stores nothing. |
+| `d.look_up(store, bytes)`, `d.look_up_strand(store, s)` | Give the text's number, or none. |
+| `d.get(number)` | Gives the entry's strand, or none. |
+| `d.remove(number)` | Removes an entry, and says whether there was one. Its number is never given out again. |
+| `d.size()` | Counts the entries. |
+| `d.numbers()`, `d.numbers_by_text(store)` | List the numbers from lowest to highest, or in the byte order of their texts. |
+| `keeper.keep_dictionary(edit d)` | Keeps all the entries, in the walk of `compact_with`. |
+
+If you leave a dictionary out of a compaction, its long entries go stale, and `get` gives stale strands for them. Short texts, `size`, `numbers` and `remove` still work. Entering or looking up a stale entry's text panics, and so does keeping the dictionary later. Any other long text gets the right answer or a panic. To recover, remove each entry whose strand the store doesn't hold.
+
+Entering or looking up a strand that the store doesn't hold panics. With the wrong store, a dictionary gives the right answer or panics, within the limit above.
+
 ## Speed
 bench/catalogue.stet cleans, sorts, searches and compacts four columns of a million labels. These are its milliseconds for each column, as the median of five runs on four cores of a 2 GHz Xeon. To run it yourself: `stet build bench/catalogue.stet -o tmp/catalogue && tmp/catalogue`.
 
@@ -81,8 +108,25 @@ test/million.stet times each call beside a `List<u8>` for each label. There a mi
 - **Building up a string.** A loop of `s = store.join(s, store.add(piece))` stores each piece once. But a join copies all of `s` if anything other than its piece has been stored after `s`, and then 4,000 lines can take hundreds of megabytes. That happens if you trim or change the case of long pieces as you go, build two strings by turns, or add at the front. In those cases make all the pieces first, and then join them from left to right, one string at a time. Those joins never add more bytes to the store than the result has.
 - **Memory.** `sort` needs about an eighth of the list's size, and 32 bytes for each long strand in a large run with one prefix. `compact` needs 16 bytes for each long strand, and `compact_with` a quarter of the store's size. Both also make a copy of the text that survives.
 
+### Counting with a dictionary
+bench/counting.stet counts a million labels with a dictionary and a list, and with a `Map<List<u8>, Int>`. These are its median milliseconds, on one core of a shared machine. When that was quiet, the first four rows took 25 to 45% less.
+
+| Column | Dictionary, from strands | Map, copying each strand out | Map, borrowing each strand | Dictionary, from bytes | Map, borrowing the bytes |
+|-|-|-|-|-|-|
+| 5,000 paths, in turn | 26 | 53 | 28 | 23 | 26 |
+| 5,000 paths, at random | 33 | 69 | 35 | 28 | 32 |
+| 300 short tags | 10 | 24 | 18 | 14 | 16 |
+| 5,000 short tags | 12 | 32 | 24 | 17 | 22 |
+| A million distinct paths | 235 | 241 | 203 | 267 | 205 |
+
+So for a column that repeats, a dictionary is about twice as quick as copying each label out as a key. A map that borrows the bytes, and only copies new keys, comes close on paths, and can tie from strands. It's quicker if nothing repeats.
+
+- **Growth.** On average, entering, looking up and removing take no more steps as a dictionary grows or as entries come and go. Every byte is hashed, so that includes texts which start and end alike. test/numbering.stet tries each with a million.
+- **Texts that an attacker chose can slow it down.** The hash has no secret key, so anyone can make texts that collide, short or long, and then each call takes a step for each of them. Entering 20,000 such texts took 620 ms, where ordinary ones took 3. The answers are still right. If people you don't trust choose the texts, limit how many they can enter.
+- **Memory.** A million entries take about 65 MB, apart from the store. That depends on the most entries at one time, and not on how many numbers have been given out. Like a Map, a dictionary has room for 2^32 - 1 at once.
+
 ## What's proved, and what's only tested
-Most claims are about strands that the store holds, which `store.holds(s)` tells you. Every strand that a call gives you, from such strands, is proved to be held, and to stay so until a compaction leaves it out. The claims are at the top of each function in twowords.stet. proved.stet has those about several calls, and proofs/ has the lemmas.
+Most claims are about strands that the store holds, which `store.holds(s)` tells you. Every strand that a call gives you, from such strands, is proved to be held, and to stay so until a compaction leaves it out. The claims are at the top of each function in twowords.stet and dictionary.stet. proved.stet has those about several calls, and proofs/ has the lemmas.
 
 Proved:
 - **Text.** `bytes`, `with_bytes` and `text` give back what was added. Slicing, trimming, joining and changing case give what they would on plain bytes, and change no other strand's text. A long strand's prefix is always its first four bytes.
@@ -97,15 +141,26 @@ Proved:
 - **Failures.** `add` and `join` fail exactly when the result would be too long, and then leave the store as it was.
 - **No panics** in adding, reading, comparing, slicing within range, trimming, joining or changing case.
 
+Proved of a dictionary, with its own store or any other that's within the limit on telling stores apart:
+- **One entry for each text.** Entering a text that's there, as bytes or as any strand, gives its number and changes neither the dictionary nor the store. A new text gets the next number, leaves the other entries alone, and grows the store only if it's long bytes, by their size. `enter` fails exactly when `add` would, and then changes nothing.
+- **Numbers.** A number never comes to stand for another text, and a removed one never comes back. Removing changes no other entry.
+- **Looking up** gives the text's number, or none just if it isn't there. It never panics for a short text, or if the store holds every entry.
+- **Refusals.** Entering or looking up never returns for a strand that the store doesn't hold, or for the text of an entry that it doesn't.
+- **Short texts.** Entering or looking up twelve bytes or fewer never reads or writes the store's bytes.
+- **Lists.** Both have each number once. `numbers` is in order, and so is `numbers_by_text` if the store holds every entry.
+- **Compacting.** After a walk that keeps just the dictionary, it has the same numbers and texts, and its store holds them all. If it's left out, its long entries are stale.
+
 Only tested, against plain lists of bytes:
 - That the sorts and compactions finish without a panic. Their proofs are about calls that return.
 - That records which tie in `sort_by` stay in their order.
 - That `compact_with` keeps nothing but the survivors' text.
 - That a sort panics exactly when a strand that isn't held starts like another, and that `with_bytes` panics before it calls your closure.
+- That entering, removing, listing and keeping a dictionary finish without a panic, and that its hashes spread texts evenly.
+- Walks that keep a dictionary beside others or beside strands, and listing stale entries in byte order.
 
 Checked at run time:
 - Slice ranges, that the store holds a strand whose text is needed, and that a second walk keeps no text that the first let go.
 - That the radix sort needs at most 128 levels, and that a store's addresses fit in 63 bits.
-- The 59 guards that `stet add` reports, on indexes and sums. Most are in the sorts and compactions. It doesn't use the longer proofs, so it also counts those in trimming, which are proved never to fail.
+- The 69 guards that `stet add` reports, on indexes and sums. Most are in the sorts and compactions. It doesn't use the longer proofs, so it also counts those in trimming, which are proved never to fail.
 
 test/costs.stet checks that calls which only need the ends of a huge string don't read the rest. slow/largest.stet tries a string of the largest size.
