@@ -1,7 +1,7 @@
 # Notes
 
 ## Open questions about the spec
-None.
+- **Should numbers that were taken back be given out again?** The ticket calls taking back an undo, but doesn't say. They aren't, since rule 10 says that a number never comes to stand for another text. So the next file's numbers go on after the bad file's, and a list of counts keeps its length.
 
 ## Rules that must always hold
 1. Strings compare and sort in ordinary byte order, even when they contain zero bytes.
@@ -13,10 +13,11 @@ None.
 7. Records that tie in `sort_by` stay in their order.
 8. If `holds` says false for a strand, no call gives me text for it, or an answer that it worked out from other text.
 9. Joining pieces that I already have, from left to right, never adds more bytes to the store than the result has.
-10. A dictionary has one entry for each distinct text in it, however that text was made, and a number never comes to stand for another text, whatever I enter, remove or compact.
+10. A dictionary has one entry for each distinct text in it, however that text was made, and a number never comes to stand for another text, whatever I enter, remove, take back or compact.
 11. Entering a text that's already in the dictionary adds nothing to the store.
 12. Entering or looking up twelve bytes or fewer never touches the store, whatever else the dictionary has.
 13. A dictionary that was left out of a compaction, or is used with the wrong store, gives the right answer or panics, within the limit on telling stores apart. Entering or looking up a stale entry's text always panics.
+14. After taking back from a number, a dictionary has exactly those of its entries that were below that number, each with the same number and text.
 
 ## Other rules
 The owner has decided these:
