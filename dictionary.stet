@@ -9,6 +9,9 @@ const column_lookahead = 2048
 // claims, it also has the text that was entered.
 type Entry { strand: Strand, hash: u32, text: ProofOnly<List<u8>> }
 
+// The numbers `first..=last`.
+type Span { first: Int, last: Int }
+
 // Gives each distinct text a number, counting from 0. Its long texts are in a store, so always use
 // it with the same one.
 pub type Dictionary {
@@ -17,6 +20,10 @@ pub type Dictionary {
 
   // The position of each entry in that map, by the hash of its text.
   index: Index,
+
+  // These cover every entry's number, from lowest to highest. They leave out those that were taken
+  // back, so that none is tried twice. Until then, there's just one.
+  spans: List<Span>,
   next_number: Int,
 }
   claim every number, entry in @entries { number < @next_number and entry.is_right() }
@@ -27,7 +34,7 @@ pub type Dictionary {
 pub fn Dictionary.new() -> Dictionary {
   claim result.size() == 0 and result.next_number == 0
 
-  Dictionary { entries: Map(), index: Index.new(), next_number: 0 }
+  Dictionary { entries: Map(), index: Index.new(), spans: [], next_number: 0 }
 }
 
 // The number of entries.
@@ -115,6 +122,18 @@ pub fn Dictionary.remove(edit self, number: Int) -> ignorable Bool {
   true
 }
 
+// Removes every entry whose number is `from` or higher, and returns how many there were. As with
+// `remove`, their numbers aren't used again. Its time doesn't depend on the entries before them.
+pub fn Dictionary.take_back(edit self, from: Int) -> ignorable Size {
+  size_before = @size()
+  while @spans.last() is some(span) and span.last >= from {
+    @remove(span.last)
+    if span.first < span.last { @spans[@spans.size - 1].last -= 1 } else { _ = @spans.pop() }
+  }
+
+  size_before - @size()
+}
+
 // Returns the entries' numbers, from lowest to highest.
 pub fn Dictionary.numbers(self) -> List<Int> {
   claim is_permutation(result, @entries.keys()) and result.is_sorted()
@@ -196,9 +215,23 @@ fn Dictionary.insert(edit self, entry: Entry) -> Int {
   proved require entry.is_right()
   claim @adds_to(old self, result) and identical(@entries.get(result), some(entry))
 
+  // Removing entries can leave spans with none. Once most are like that, they're all made afresh.
+  if @spans.size > 2 * @entries.size + 1 {
+    @spans = @numbers().map(other => Span { first: other, last: other })
+  }
+
   number = @next_number
   @next_number += 1
+  add_highest(edit @spans, number)
   @entries[number] = entry
   @index.add(Slot { hash: entry.hash, position: u32(@entries.size - 1) })
   number
+}
+
+inline fn add_highest(edit spans: List<Span>, number: Int) {
+  if spans.last() is some(span) and span.last + 1 == number {
+    spans[spans.size - 1].last = number
+  } else {
+    spans.push(Span { first: number, last: number })
+  }
 }

@@ -185,3 +185,53 @@ test "a short text doesn't need a stale entry that has its hash" {
   expect column.enter(short) == 1
   expect column.look_up(short) == 1
 }
+
+test "taking back a batch leaves the entries that came before it" {
+  var column = Column.new(["pear", path])
+  batch = ["fig", "pear", "/shop/items/22.html", "kiwi"]
+  expect batch.map(text => column.enter(text)) == [2, 0, 3, 4]
+  expect column.dictionary.take_back(2) == 3
+  expect column.dictionary.size() == 2 and column.dictionary.numbers_by_text(column.store) == [1, 0]
+  expect column.look_up("pear") == 0
+  expect column.look_up("fig") is none and column.look_up("/shop/items/22.html") is none
+  expect column.dictionary.get(3) is none
+
+  expect column.dictionary.take_back(2) == 0
+  column.compact()
+  expect column.store.size() == 18 and column.look_up(path) == 1
+}
+
+test "an entry that was removed isn't counted as taken back, and stays removed" {
+  var column = Column.new(["a", "b", "c", "d", "e"])
+  column.dictionary.remove(1)
+  column.dictionary.remove(3)
+  expect column.dictionary.take_back(3) == 1
+  expect column.dictionary.numbers() == [0, 2]
+  expect column.look_up("c") == 2 and column.look_up("b") is none and column.look_up("e") is none
+}
+
+test "any integer can be taken back from" {
+  var column = Column.new(["b", "a"])
+  expect column.dictionary.take_back(each(2, Int.max_value())) == 0
+  expect column.dictionary.take_back(each(Int.min_value(), -1, 0)) == 2
+  expect column.dictionary.size() == 0 and column.dictionary.numbers().is_empty()
+}
+
+test "stale entries can be taken back" {
+  var column = Column.new(["fig", alice])
+  column.store.compact_with((edit _keeper) => {})
+  expect column.dictionary.take_back(1) == 1
+  expect column.look_up(alice) is none and column.look_up("fig") == 0
+}
+
+test "numbers that were taken back aren't given out again" {
+  var column = Column.new(["pear", "fig", path])
+  expect column.dictionary.take_back(1) == 2
+  expect [path, "kiwi", "plum"].map(text => column.enter(text)) == [3, 4, 5]
+  expect column.dictionary.take_back(5) == 1
+  expect column.enter("fig") == 6
+
+  // This goes back past both gaps.
+  expect column.dictionary.take_back(2) == 3
+  expect column.dictionary.numbers() == [0]
+}

@@ -9,6 +9,7 @@ type Step =
   | enter_slice(u8)
   | enter_join(u8)
   | remove(u8)
+  | take_back(u8)
   | compact
   | leave_out
 
@@ -39,6 +40,18 @@ fn Both.remove(edit self, number: Int) {
   was_there = 0 <= number < @texts.size and @texts[number] is not none
   expect @dictionary.remove(number) == was_there
   if was_there { @texts[number] = none }
+}
+
+fn Both.take_back(edit self, from: Int) {
+  var went = 0
+  for number in 0..@texts.size {
+    if number >= from and @texts[number] is not none {
+      @texts[number] = none
+      went += 1
+    }
+  }
+
+  expect @dictionary.take_back(from) == went
 }
 
 fn Both.remove_stale(edit self, store: Store) {
@@ -92,6 +105,7 @@ test "dictionaries behave like lists of texts" (steps: List<(Bool, Step)>) {
         pair[side].enter_strand(store, joined)
       }
       :remove(pick) => pair[side].remove(Int(pick) % (pair[side].texts.size + 2) - 1)
+      :take_back(pick) => pair[side].take_back(Int(pick) % (pair[side].texts.size + 3) - 1)
       :compact => store.compact_with((edit keeper) => {
         for edit both in pair { keeper.keep_dictionary(edit both.dictionary) }
       })
