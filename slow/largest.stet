@@ -41,6 +41,9 @@ fn number_largest() {
   check("look up one byte too many", dictionary.look_up(store, bytes) is none)
   store.compact_with((edit keeper) => keeper.keep_dictionary(edit dictionary))
   check("look up", dictionary.get(0) is some(s) and dictionary.look_up_strand(store, s) == 0)
+  check("take back", dictionary.take_back(0) == 1)
+  store.compact_with((edit keeper) => keeper.keep_dictionary(edit dictionary))
+  check("compact after taking back", store.size() == 0)
 }
 
 fn main() {

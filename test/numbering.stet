@@ -64,6 +64,42 @@ fn enter_one_text_again() {
   )
 }
 
+fn take_back_one_by_one() {
+  var store = Store.new(), paths = Dictionary.new()
+  for i in 0..count { _ = paths.enter(edit store, path(i)) }
+  check_each("taking back one by one", i => paths.take_back(count - 1 - i) == 1)
+  check("the size after taking back", paths.size() == 0)
+}
+
+// The batches follow a million entries, which a removal has put out of order.
+fn take_back_batches() {
+  var store = Store.new(), paths = Dictionary.new()
+  for i in 0..count { _ = paths.enter(edit store, path(i)) }
+  paths.remove(0)
+  check_each(
+    "taking back from the same number",
+    i => paths.enter(edit store, "junk") == count + i and paths.take_back(count) == 1,
+  )
+
+  check_each("good and bad batches by turns", i => {
+    _ = paths.enter(edit store, "{i}")
+    paths.take_back(paths.enter(edit store, "junk")) == 1
+  })
+
+  check("taking back everything", paths.take_back(0) == 2 * count - 1)
+}
+
+fn take_back_in_a_window(window: Int) {
+  var store = Store.new(), latest = Dictionary.new()
+  check_each("bad batches in a window of {window}", i => {
+    latest.enter(edit store, "{i}") == 2 * i
+      and latest.take_back(latest.enter(edit store, "junk")) == 1
+      and latest.remove(2 * (i - window)) == (i >= window)
+  })
+
+  check("taking back a window", latest.take_back(0) == window)
+}
+
 fn main() {
   enter_repeats()
   fill_and_empty()
@@ -72,4 +108,7 @@ fn main() {
   }
 
   enter_one_text_again()
+  take_back_one_by_one()
+  take_back_batches()
+  for window in [1000, 262_000] { take_back_in_a_window(window) }
 }
