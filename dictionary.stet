@@ -26,8 +26,11 @@ pub type Dictionary {
   spans: List<Span>,
   next_number: Int,
 }
-  claim every number, entry in @entries { number < @next_number and entry.is_right() }
+  claim @next_number >= 0
+  claim every number, entry in @entries { 0 <= number < @next_number and entry.is_right() }
   claim is_index_of(@index, @entries)
+  claim are_in_order(@spans, @next_number)
+    and every number, _ in @entries { covers(@spans, number) }
   // A number never comes to stand for another text.
   claim every pub method { @follows(old self) }
 
@@ -125,8 +128,21 @@ pub fn Dictionary.remove(edit self, number: Int) -> ignorable Bool {
 // Removes every entry whose number is `from` or higher, and returns how many there were. As with
 // `remove`, their numbers aren't used again. Its time doesn't depend on the entries before them.
 pub fn Dictionary.take_back(edit self, from: Int) -> ignorable Size {
+  claim every number: Int {
+    identical(@entries.get(number), if number < from { (old @entries).get(number) } else { none })
+  }
+
+  claim result == (old @entries).count((number, _) => number >= from)
+  claim @size() == (old self).size() - result and @next_number == old @next_number
+  claim if from <= 0 { @size() == 0 }
+
   size_before = @size()
   while @spans.last() is some(span) and span.last >= from {
+    invariant every number, entry in @entries { identical((old @entries).get(number), some(entry)) }
+    invariant every number, _ in old @entries { number >= from or @entries.has(number) }
+    invariant size_before - @size() + @entries.count((number, _) => number >= from)
+      == (old @entries).count((number, _) => number >= from)
+
     @remove(span.last)
     if span.first < span.last { @spans[@spans.size - 1].last -= 1 } else { _ = @spans.pop() }
   }
@@ -137,6 +153,9 @@ pub fn Dictionary.take_back(edit self, from: Int) -> ignorable Size {
 // Returns the entries' numbers, from lowest to highest.
 pub fn Dictionary.numbers(self) -> List<Int> {
   claim is_permutation(result, @entries.keys()) and result.is_sorted()
+  claim every j in 0..result.size {
+    every i in 0..j { result[i] < result[j] }
+  }
 
   var numbers = @entries.keys()
   numbers.sort()

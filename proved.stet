@@ -143,6 +143,30 @@ pub fn removing_keeps_a_dictionary_sound(edit dictionary: Dictionary, store: Sto
   dictionary.remove(number)
 }
 
+pub fn taking_back_keeps_a_dictionary_sound(edit dictionary: Dictionary, store: Store, from: Int) {
+  proved require dictionary.belongs_to(store), dictionary.is_distinct()
+  claim dictionary.belongs_to(store) and dictionary.is_distinct()
+
+  dictionary.take_back(from)
+}
+
+// After taking back, a text still has its number if that was below `from`, and otherwise has none.
+pub fn only_the_batch_is_forgotten(
+  edit dictionary: Dictionary,
+  store: Store,
+  from: Int,
+  number: Int,
+  text: [u8],
+) -> Int? {
+  proved require not store.misreads(dictionary),
+    dictionary.is_distinct(),
+    dictionary.stands_for(number, text)
+  claim if number < from { result == number } else { result is none }
+
+  dictionary.take_back(from)
+  dictionary.look_up(store, text)
+}
+
 // Looking up an entry's text only returns if the store holds that entry.
 pub fn a_stale_entry_is_never_missed(
   dictionary: Dictionary,
