@@ -138,6 +138,7 @@ pub fn Dictionary.take_back(edit self, from: Int) -> ignorable Size {
 
   size_before = @size()
   while @spans.last() is some(span) and span.last >= from {
+    decreases (@spans.size, if @spans.last() is some(top) { top.last - top.first } else { 0 })
     invariant every number, entry in @entries { identical((old @entries).get(number), some(entry)) }
     invariant every number, _ in old @entries { number >= from or @entries.has(number) }
     invariant size_before - @size() + @entries.count((number, _) => number >= from)
@@ -219,6 +220,14 @@ inline fn Dictionary.find_long(self, store: Store, text: [u8], hash: u32) -> Int
   proved require text.size > max_inline_size, hash == hashes.of_long(text)
   claim if result is some(number) { @get(number) is some(s) and store.reads(s, text) }
   claim if result is none { store.misreads(self) or not @has_text(text) }
+
+  // An entry with this text is one that the search will try.
+  prove every at in 0..@entries.size {
+    if @entries.value_at(at).text == text {
+      @index.has(Slot { hash, position: u32(at) })
+        and @entries.value_at(at).strand.size() == text.size
+    }
+  }
 
   text.prefetch(column_lookahead)
   found = try @index.find(hash, position => {
