@@ -82,11 +82,14 @@ for line in log.lines() {
 | `d.look_up(store, bytes)`, `d.look_up_strand(store, s)` | Give the text's number, or none. |
 | `d.get(number)` | Gives the entry's strand, or none. |
 | `d.remove(number)` | Removes an entry, and says whether there was one. Its number is never given out again. |
+| `d.take_back(from)` | Removes every entry whose number is `from` or higher, and says how many went. Any integer is allowed, and zero or less empties the dictionary. |
 | `d.size()` | Counts the entries. |
 | `d.numbers()`, `d.numbers_by_text(store)` | List the numbers from lowest to highest, or in the byte order of their texts. |
 | `keeper.keep_dictionary(edit d)` | Keeps all the entries, in the walk of `compact_with`. |
 
-If you leave a dictionary out of a compaction, its long entries go stale, and `get` gives stale strands for them. Short texts, `size`, `numbers` and `remove` still work. Entering or looking up a stale entry's text panics, and so does keeping the dictionary later. Any other long text gets the right answer or a panic. To recover, remove each entry whose strand the store doesn't hold.
+To undo a bad batch, take back from the number that its first new text got. Above, that's `visits.size` just before the batch. Earlier entries stay, even if the batch had their texts too, and the next compaction drops the text that only the batch was using. Numbers that were taken back aren't given out again, so leave `visits` at its length. What the batch added to your counts is for you to undo.
+
+If you leave a dictionary out of a compaction, its long entries go stale, and `get` gives stale strands for them. Short texts, `size`, `numbers`, `remove` and `take_back` still work. Entering or looking up a stale entry's text panics, and so does keeping the dictionary later. Any other long text gets the right answer or a panic. To recover, remove each entry whose strand the store doesn't hold.
 
 Entering or looking up a strand that the store doesn't hold panics. With the wrong store, a dictionary gives the right answer or panics, within the limit above.
 
@@ -122,6 +125,7 @@ bench/counting.stet counts a million labels with a dictionary and a list, and wi
 So for a column that repeats, a dictionary is about twice as quick as copying each label out as a key. A map that borrows the bytes, and only copies new keys, comes close on paths, and can tie from strands. It's quicker if nothing repeats.
 
 - **Growth.** On average, entering, looking up and removing take no more steps as a dictionary grows or as entries come and go. Every byte is hashed, so that includes texts which start and end alike. test/numbering.stet tries each with a million.
+- **Taking back** takes at most a step for each number that the batch was given, even if you've removed its entry since. Earlier entries cost nothing, and nor do numbers that were already taken back. Taking back a million entries, one call for each, takes about 200 ms.
 - **Texts that an attacker chose can slow it down.** The hash has no secret key, so anyone can make texts that collide, short or long, and then each call takes a step for each of them. Entering 20,000 such texts took 620 ms, where ordinary ones took 3. The answers are still right. If people you don't trust choose the texts, limit how many they can enter.
 - **Memory.** A million entries take about 65 MB, apart from the store. That depends on the most entries at one time, and not on how many numbers have been given out. Like a Map, a dictionary has room for 2^32 - 1 at once.
 
@@ -144,6 +148,7 @@ Proved:
 Proved of a dictionary, with its own store or any other that's within the limit on telling stores apart:
 - **One entry for each text.** Entering a text that's there, as bytes or as any strand, gives its number and changes neither the dictionary nor the store. A new text gets the next number, leaves the other entries alone, and grows the store only if it's long bytes, by their size. `enter` fails exactly when `add` would, and then changes nothing.
 - **Numbers.** A number never comes to stand for another text, and a removed one never comes back. Removing changes no other entry.
+- **Taking back** leaves exactly the entries that were below the number, each with the same number and text, and says how many went. That holds for any integer, and for stale entries. The texts that went are no longer found, and their numbers never come back.
 - **Looking up** gives the text's number, or none just if it isn't there. It never panics for a short text, or if the store holds every entry.
 - **Refusals.** Entering or looking up never returns for a strand that the store doesn't hold, or for the text of an entry that it doesn't.
 - **Short texts.** Entering or looking up twelve bytes or fewer never reads or writes the store's bytes.
@@ -155,12 +160,13 @@ Only tested, against plain lists of bytes:
 - That records which tie in `sort_by` stay in their order.
 - That `compact_with` keeps nothing but the survivors' text.
 - That a sort panics exactly when a strand that isn't held starts like another, and that `with_bytes` panics before it calls your closure.
-- That entering, removing, listing and keeping a dictionary finish without a panic, and that its hashes spread texts evenly.
+- That entering, removing, taking back, listing and keeping a dictionary finish without a panic, and that its hashes spread texts evenly.
+- That taking back is quick, and that the next compaction drops the batch's text.
 - Walks that keep a dictionary beside others or beside strands, and listing stale entries in byte order.
 
 Checked at run time:
 - Slice ranges, that the store holds a strand whose text is needed, and that a second walk keeps no text that the first let go.
 - That the radix sort needs at most 128 levels, and that a store's addresses fit in 63 bits.
-- The 69 guards that `stet add` reports, on indexes and sums. Most are in the sorts and compactions. It doesn't use the longer proofs, so it also counts those in trimming, which are proved never to fail.
+- The 71 guards that `stet add` reports, on indexes and sums. Most are in the sorts and compactions. It doesn't use the longer proofs, so it also counts those in trimming, which are proved never to fail.
 
 test/costs.stet checks that calls which only need the ends of a huge string don't read the rest. slow/largest.stet tries a string of the largest size.
