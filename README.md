@@ -59,9 +59,9 @@ Use a long strand only with the store that made it. If `store.holds(s)` is false
 - `join` needs it on either side, even if nothing would be copied. But a join with an empty strand just returns the other.
 - Comparing and sorting need it if another strand starts with the same four bytes. `equals` doesn't if the sizes differ, or if one strand is a copy of the other.
 
-A compaction that's handed such a strand panics, or leaves it not held.
+A compaction that's handed such a strand panics, or leaves it not held by that store. But if it returns, it may have spoiled the strand, so that even the store that made it panics or reads other text. That goes for a dictionary's entries too, and it's an open bug in REVIEWS.md. So keep each strand and dictionary only in its own store's compaction.
 
-There's one limit. Where another store, or a saved copy, has text with the same first four bytes at the same place, `holds` can't tell. If that store has enough bytes from there on, `holds` says true, and calls read those bytes. So if you undo by putting back a saved store, drop the strands that you've made since.
+There's a limit on telling stores apart. Where another store, or a saved copy, has text with the same first four bytes at the same place, `holds` can't tell. If that store has enough bytes from there on, `holds` says true, and calls read those bytes. So if you undo by putting back a saved store, drop the strands that you've made since.
 
 ## Dictionaries
 A `Dictionary` gives each distinct text a number, counting from 0, so that you store it once and count in a plain list. Its long texts are in one of your stores, which other dictionaries and strands may share.
@@ -91,7 +91,7 @@ To undo a bad batch, take back from the number that its first new text got. Abov
 
 If you leave a dictionary out of a compaction, its long entries go stale, and `get` gives stale strands for them. Short texts, `size`, `numbers`, `remove` and `take_back` still work. Entering or looking up a stale entry's text panics, and so does keeping the dictionary later. Any other long text gets the right answer or a panic. To recover, remove each entry whose strand the store doesn't hold.
 
-Entering or looking up a strand that the store doesn't hold panics. With the wrong store, a dictionary gives the right answer or panics, within the limit above.
+Entering or looking up a strand that the store doesn't hold panics. With the wrong store, a dictionary gives the right answer or panics, apart from the bug and the limit under "More than one store".
 
 ## Speed
 bench/catalogue.stet cleans, sorts, searches and compacts four columns of a million labels. These are its milliseconds for each column, as the median of five runs on four cores of a 2 GHz Xeon. To run it yourself: `stet build bench/catalogue.stet -o tmp/catalogue && tmp/catalogue`.
@@ -108,7 +108,7 @@ test/million.stet times each call beside a `List<u8>` for each label. There a mi
 - **Cores.** `sort` and `compact` use all the cores for a list of tens of thousands of strands or more. On one core, the sorts above take a little over twice as long. The runtime for threads adds about 1 MB to a program.
 - **`less` is tuned for searching a large list.** It branches on strands that start alike, so that the processor can load the next step early. In a list that fits in the cache, that makes a search about 1.5 times slower than it could be. It also makes `sort_with` two or three times slower, so sort records with `store.sort_by`. That's still slow if they're long and share a prefix.
 - **Repeats of a very long string.** `less`, `compare` and the sorts read equal strands to their end, even copies of one strand. Sorting 100,000 copies of a 1 MB string takes about 14 seconds.
-- **Building up a string.** A loop of `s = store.join(s, store.add(piece))` stores each piece once. But a join copies all of `s` if anything other than its piece has been stored after `s`, and then 4,000 lines can take hundreds of megabytes. That happens if you trim or change the case of long pieces as you go, build two strings by turns, or add at the front. In those cases make all the pieces first, and then join them from left to right, one string at a time. Those joins never add more bytes to the store than the result has.
+- **Building up a string.** A loop of `s = store.join(s, store.add(piece))` stores each piece once, except that a long piece is stored twice if `s` has only 1 to 12 bytes so far. But a join copies all of `s` if anything other than its piece has been stored after `s`, and then 4,000 lines can take hundreds of megabytes. That happens if you trim or change the case of long pieces as you go, build two strings by turns, or add at the front. In those cases make all the pieces first, and then join them from left to right, one string at a time. Those joins never add more bytes to the store than the result has.
 - **Memory.** `sort` needs about an eighth of the list's size, and 32 bytes for each long strand in a large run with one prefix. `compact` needs 16 bytes for each long strand, and `compact_with` a quarter of the store's size. Both also make a copy of the text that survives.
 
 ### Counting with a dictionary
@@ -130,7 +130,7 @@ So for a column that repeats, a dictionary is about twice as quick as copying ea
 - **Memory.** A million entries take about 65 MB, apart from the store. That depends on the most entries at one time, and not on how many numbers have been given out. Like a Map, a dictionary has room for 2^32 - 1 at once.
 
 ## What's proved, and what's only tested
-Most claims are about strands that the store holds, which `store.holds(s)` tells you. Every strand that a call gives you, from such strands, is proved to be held, and to stay so until a compaction leaves it out. The claims are at the top of each function in twowords.stet and dictionary.stet. proved.stet has those about several calls, and proofs/ has the lemmas.
+Unless it says otherwise, each rule is about strands that the store holds, which `store.holds(s)` tells you. Any strand that you make from those, or by adding text, is proved to be held until a compaction leaves it out. The claims are at the top of each function in twowords.stet and dictionary.stet. proved.stet has those about several calls, and proofs/ has the lemmas.
 
 Proved:
 - **Text.** `bytes`, `with_bytes` and `text` give back what was added. Slicing, trimming, joining and changing case give what they would on plain bytes, and change no other strand's text. A long strand's prefix is always its first four bytes.
@@ -140,33 +140,33 @@ Proved:
 - **`compact`** changes no survivor's text, and each byte that it keeps is part of a survivor.
 - **`compact_with`** gives each strand that's kept its old text, and never grows the store. That's proved of each call of `keep`, and of a whole walk over a list. It's up to your walk to reach every strand both times.
 - **Stale strands.** Both compactions make every other long strand stale, for good. `holds` is false for a stale strand.
-- **Strands that aren't held.** Reading, slicing, trimming or changing the case of one never returns, and joining it to a strand that isn't empty never gives a result. `equals`, `less` and `compare` return just when the two words settle the answer. `sort` and `sort_by` only read text through calls that never return for one. If `compact` returns, or `compact_with` for a walk over a list, the strand still isn't held.
-- **Building up a string.** If `s` is the last thing in the store, `store.join(s, store.add(piece))` stores only the piece, and its result is then the last thing. Joining any list of pieces from left to right, with nothing else stored meanwhile, adds no more bytes to the store than the result has.
+- **Strands that aren't held.** Reading, slicing, trimming or changing the case of one never gives a result, and nor does joining it to a strand that isn't empty. `equals`, `less` and `compare` answer only when they don't need its text, and the sorts never read other text in its place. After `compact`, or `compact_with` over a list, the store that was compacted still doesn't hold it. Nothing is proved about what its own store then reads.
+- **Building up a string.** If `s` is long and is the last thing in the store, `store.join(s, store.add(piece))` stores only the piece, and its result is then the last thing. Joining any list of pieces from left to right, with nothing else stored meanwhile, adds no more bytes to the store than the result has.
 - **Failures.** `add` and `join` fail exactly when the result would be too long, and then leave the store as it was.
 - **No panics** in adding, reading, comparing, slicing within range, trimming, joining or changing case.
 
-Proved of a dictionary, with its own store or any other that's within the limit on telling stores apart:
+Proved of a dictionary, as long as the store doesn't mistake other text for an entry's. Its own store never does, unless you put back a saved copy of it, or also use the dictionary with another store:
 - **One entry for each text.** Entering a text that's there, as bytes or as any strand, gives its number and changes neither the dictionary nor the store. A new text gets the next number, leaves the other entries alone, and grows the store only if it's long bytes, by their size. `enter` fails exactly when `add` would, and then changes nothing.
 - **Numbers.** A number never comes to stand for another text, and a removed one never comes back. Removing changes no other entry.
 - **Taking back** leaves exactly the entries that were below the number, each with the same number and text, and says how many went. That holds for any integer, and for stale entries. The texts that went are no longer found, and their numbers never come back.
-- **Looking up** gives the text's number, or none just if it isn't there. It never panics for a short text, or if the store holds every entry.
-- **Refusals.** Entering or looking up never returns for a strand that the store doesn't hold, or for the text of an entry that it doesn't.
+- **Looking up** gives the text's number, or none just if it isn't there. Looking up bytes never panics if they're short, or if the store holds every entry.
+- **Refusals.** Entering or looking up never gives an answer for a strand that the store doesn't hold, or for the text of an entry that it doesn't hold.
 - **Short texts.** Entering or looking up twelve bytes or fewer never reads or writes the store's bytes.
 - **Lists.** Both have each number once. `numbers` is in order, and so is `numbers_by_text` if the store holds every entry.
-- **Compacting.** After a walk that keeps just the dictionary, it has the same numbers and texts, and its store holds them all. If it's left out, its long entries are stale.
+- **Compacting its own store.** After a walk that keeps just the dictionary, it has the same numbers and texts, and the store holds them all. If it's left out, its long entries are stale.
 
 Only tested, against plain lists of bytes:
 - That the sorts and compactions finish without a panic. Their proofs are about calls that return.
 - That records which tie in `sort_by` stay in their order.
 - That `compact_with` keeps nothing but the survivors' text.
 - That a sort panics exactly when a strand that isn't held starts like another, and that `with_bytes` panics before it calls your closure.
-- That entering, removing, taking back, listing and keeping a dictionary finish without a panic, and that its hashes spread texts evenly.
+- That entering, looking up a strand, removing, taking back, listing and keeping a dictionary finish without a panic, and that its hashes spread texts evenly.
 - That taking back is quick, and that the next compaction drops the batch's text.
 - Walks that keep a dictionary beside others or beside strands, and listing stale entries in byte order.
 
 Checked at run time:
 - Slice ranges, that the store holds a strand whose text is needed, and that a second walk keeps no text that the first let go.
 - That the radix sort needs at most 128 levels, and that a store's addresses fit in 63 bits.
-- The 71 guards that `stet add` reports, on indexes and sums. Most are in the sorts and compactions. It doesn't use the longer proofs, so it also counts those in trimming, which are proved never to fail.
+- The 71 guards that `stet add` reports, on indexes and sums. Most are in the sorts and compactions. That count includes those in trimming, which are proved never to fail.
 
 test/costs.stet checks that calls which only need the ends of a huge string don't read the rest. slow/largest.stet tries a string of the largest size.
