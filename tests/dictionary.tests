@@ -130,6 +130,22 @@ test "dictionaries and strands share a store through a compaction" {
   expect second.look_up_strand(store, s) == 0 and second.look_up(store, alice) == 0
 }
 
+test "a walk can reach a dictionary and a strand twice" {
+  var store = Store.new(), dictionary = Dictionary.new()
+  _ = store.add("Alexandra Hamilton")
+  _ = dictionary.enter(edit store, path)
+  var s = store.add("/shop/items/2.html")
+  store.compact_with((edit keeper) => {
+    for _ in 0..2 {
+      keeper.keep_dictionary(edit dictionary)
+      keeper.keep(edit s)
+    }
+  })
+
+  expect store.size() == 36 and dictionary.look_up(store, path) == 0
+  expect_text(store, s, "/shop/items/2.html")
+}
+
 test "a dictionary that's left out has stale entries, until they're removed" {
   var column = Column.new(["fig", alice]), nothing = List<Strand>()
   if each(false, true) {

@@ -1,6 +1,6 @@
 // Gives a store the strands of another store, as a user might by mistake.
 import random { Rng }
-import twowords { Store, Strand }
+import twowords { Dictionary, Store, Strand }
 import ../samples { expect_panic, expect_text, start_alike }
 
 // `own` and `like` are the store's. `s` is from another, and has the address of `own`.
@@ -78,17 +78,48 @@ test "what the two words settle needs no store" {
   }
 }
 
-test "compacting doesn't make another store's strand readable" {
-  mixup = Mixup.new()
-  var store = copy mixup.store, kept = [mixup.s]
-  if each(true, false) {
-    store.compact(edit kept)
-  } else {
-    store.compact_with((edit keeper) => keeper.keep(edit kept[0]))
+type Way = list | walk
+
+fn compact(way: Way, take store: Store, take kept: List<Strand>) -> List<Strand> {
+  match way {
+    :list => store.compact(edit kept)
+    :walk => store.compact_with((edit keeper) => {
+      for edit s in kept { keeper.keep(edit s) }
+    })
   }
 
-  expect not store.holds(kept[0])
-  expect_panic(() => store.bytes(kept[0]))
+  kept
+}
+
+test "compacting with another store's strand panics" {
+  Mixup { store, s, .. } = Mixup.new()
+  way = each(Way.all)
+  expect_panic(() => compact(way, store, [s]))
+}
+
+test "a dictionary can't be kept in another store's compaction, and nor can its strand" {
+  var paths = Store.new(), names = Store.new(), dictionary = Dictionary.new()
+  _ = dictionary.enter(edit paths, "/shop/items/1.html")
+  _ = paths.add("/shop/items/2.html")
+  _ = names.add("Alexandra Hamilton")
+  expect_panic(() => {
+    var compacting = copy names, kept = copy dictionary
+    compacting.compact_with((edit keeper) => keeper.keep_dictionary(edit kept))
+    kept
+  })
+
+  s = dictionary.get(0) else panic("0 is an entry")
+  for way in Way.all { expect_panic(() => compact(way, names, [s])) }
+}
+
+test "another store's compaction doesn't bring a stale strand back" {
+  var paths = Store.new(), names = Store.new()
+  stale = paths.add("/shop/items/1.html")
+  var kept = [paths.add("/shop/items/2.html")]
+  paths.compact(edit kept)
+  for _ in 0..2 { _ = names.add("Alexandra Hamilton") }
+  way = each(Way.all)
+  expect_panic(() => compact(way, names, [stale]))
 }
 
 test "another store's strand isn't joined as a neighbor" {
