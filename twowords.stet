@@ -581,13 +581,8 @@ inline fn Store.long_to_case(edit self, s: Strand, case: lanes.Case) -> Strand {
 // text still share it. Every other long strand is then stale, even a copy of one of these, and
 // reading its text panics. If your strands aren't in one list, use `compact_with`.
 pub fn Store.compact(edit self, edit strands: [Strand]) {
-  claim every i, s in old strands {
-    if (old self).holds(s) {
-      @reads(strands[i], (old self).text_of(s))
-    } else {
-      not @holds(strands[i])
-    }
-  }
+  claim (old self).holds_all(old strands)
+  claim every i, s in old strands { @reads(strands[i], (old self).text_of(s)) }
 
   claim @size() <= (old self).size() and every at in 0..@size() {
     any s in strands { has_address(s, @base + at) }
@@ -596,8 +591,6 @@ pub fn Store.compact(edit self, edit strands: [Strand]) {
   claim every s: Strand {
     if (old self).holds(s) and not s.is_inline() { @is_stale(s) }
   }
-
-  claim every s in old strands { not (old self).is_stale(s) }
 
   @sweep(edit strands)
 }
@@ -669,15 +662,13 @@ type Pass = finding(Marks) | moving(Moves)
 // Has a strand survive the compaction.
 pub inline fn Keeper.keep(edit self, edit s: Strand) {
   // The first walk only marks the text. In the second, a strand gets the same text in the new
-  // store.
+  // store, unless it's already there. Neither walk accepts any other strand.
   claim match old @pass {
-    :finding(_) => s == old s
-      and @pass is :finding(_)
-      and (s.is_inline() or locate(s, @base, @old_size) is not none)
+    :finding(_) => s == old s and @pass is :finding(_) and @before.holds(s)
     :moving(_) => identical(self, old self)
+      and (@before.holds(old s) or @after.holds(old s))
       and (if @before.holds(old s) { @after.reads(s, @before.text_of(old s)) })
       and (if @after.holds(old s) { s == old s })
-      and (if @after.holds(s) { @before.holds(old s) or @after.holds(old s) })
   }
 
   claim identical(@before, old @before)

@@ -122,7 +122,9 @@ spec fn Keeper.has_kept(
         and entry.text == was.text
         and entry.hash == was.hash
         and entry.is_right()
-        and (at >= count or not @before.is_stale(was.strand))
+        and (at >= count
+          or @before.holds(was.strand)
+          or (not is_finding and @after.holds(was.strand)))
         and if is_finding or at >= count {
           entry.strand == was.strand
         } else {
@@ -137,6 +139,13 @@ fn compact_keeping(edit store: Store, edit dictionary: Dictionary) {
   claim dictionary.is_held_by(store) and dictionary.size() == (old dictionary).size()
   claim dictionary.follows(old dictionary) and (old dictionary).follows(dictionary)
   claim if (old dictionary).is_distinct() { dictionary.is_distinct() }
+
+  store.compact_with((edit keeper) => keeper.keep_dictionary(edit dictionary))
+}
+
+// Whichever store a dictionary is from, keeping it only returns if this one holds every entry.
+fn compact_keeping_any(edit store: Store, edit dictionary: Dictionary) {
+  claim every _, entry in (old dictionary).entries { (old store).holds(entry.strand) }
 
   store.compact_with((edit keeper) => keeper.keep_dictionary(edit dictionary))
 }

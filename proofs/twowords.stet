@@ -36,13 +36,8 @@ proof fn longer_text_order(long: [u8], short: [u8]) {
 // A whole compaction by a walk, for a walk over a list. `compact_with` can't make this claim
 // itself, since it doesn't know where its closure's strands are.
 fn compact_by_walk(edit store: Store, edit strands: [Strand]) {
-  claim every i, s in old strands {
-    if (old store).holds(s) {
-      store.reads(strands[i], (old store).text_of(s))
-    } else {
-      not store.holds(strands[i])
-    }
-  }
+  claim (old store).holds_all(old strands)
+  claim every i, s in old strands { store.reads(strands[i], (old store).text_of(s)) }
 
   store.compact_with((edit keeper) => {
     spec start = keeper
@@ -52,13 +47,11 @@ fn compact_by_walk(edit store: Store, edit strands: [Strand]) {
         keeper.pass is :finding(_)
           and strands == unvisited
           and identical(keeper.before, start.before)
-          and start.before.can_locate(strands, 0, at)
+          and start.before.holds_all(strands[..at])
       } else {
         identical(keeper, start) and every i in 0..at {
           if start.before.holds(unvisited[i]) {
             start.after.reads(strands[i], start.before.text_of(unvisited[i]))
-          } else {
-            not start.after.holds(strands[i]) or start.after.holds(unvisited[i])
           }
         }
       }

@@ -208,3 +208,36 @@ test "a sort panics just if a strand that isn't held starts like another" (seed:
     store.sort_by(edit sorted, s => s)
   })
 }
+
+test "a compaction panics just if it's handed a strand that isn't held" (seed: u16) {
+  var rng = random.new(seed), store = Store.new(), other = Store.new()
+  count = rng.below(1 << rng.below(8))
+  var strands = add_slices(edit store, edit rng, count) + add_slices(edit other, edit rng, 1)
+  rng.shuffle(edit strands)
+
+  lacks_one = strands.any(s => not store.holds(s))
+  for way in Way.all {
+    expect_panic_if(lacks_one, () => compact(way, store, strands))
+  }
+}
+
+// The first walk keeps all the text, so the strand's place may survive. It may also be at an
+// address that the second walk gives out, as if that walk had already reached it.
+test "a second walk panics just if it meets a new strand that isn't held" (seed: u16) {
+  var rng = random.new(seed), store = Store.new(), other = Store.new()
+  whole = store.add(List.filled_by(40, _ => if rng.below(4) == 0 { u8(' ') } else { 'a' }))
+  _ = other.add(List.filled(rng.below(80), u8('-')))
+  s = add_slices(edit other, edit rng, 1)[0]
+
+  var compacted = copy store, survivors = [whole]
+  compacted.compact(edit survivors)
+  expect_panic_if(not store.holds(s) and not compacted.holds(s), () => {
+    var compacting = copy store, kept = [whole, s], walks = 0
+    compacting.compact_with((edit keeper) => {
+      walks += 1
+      for i in 0..walks { keeper.keep(edit kept[i]) }
+    })
+
+    kept
+  })
+}
