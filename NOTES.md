@@ -18,6 +18,7 @@
 12. Entering or looking up twelve bytes or fewer never touches the store, whatever else the dictionary has.
 13. A dictionary that was left out of a compaction, or is used with the wrong store, gives the right answer or panics, within the limit on telling stores apart. Entering or looking up a stale entry's text always panics.
 14. After taking back from a number, a dictionary has exactly those of its entries that were below that number, each with the same number and text.
+15. A compaction by the wrong store never makes a strand or an entry read other text, within the limit on telling stores apart. It panics when it's handed one that its store doesn't hold.
 
 ## Other rules
 The owner has decided these:
@@ -34,7 +35,6 @@ A user would also notice these:
 - Changing the case of a long strand adds nothing to the store if no letter changes. Nor does joining it to an empty one.
 - A call that fails with `TooLong` leaves the store as it was.
 - A join that's too long fails with `TooLong` even if a strand isn't held, since the sizes settle that.
-- A compaction panics for a strand whose place isn't all inside the store. Any other strand that isn't held stays so, and the bytes at its place are kept, as a survivor's are.
 - Looking up bytes that are too long for a strand gives none.
 - Keeping a dictionary that has a stale entry panics, as keeping that strand does. Remove the stale entries first.
 - Listing a dictionary in byte order needs an entry's text just when sorting its strands would. Listing from lowest to highest needs no store.

@@ -58,10 +58,11 @@ Use a long strand only with the store that made it. If `store.holds(s)` is false
 - Reading, slicing, trimming and changing case always need it.
 - `join` needs it on either side, even if nothing would be copied. But a join with an empty strand just returns the other.
 - Comparing and sorting need it if another strand starts with the same four bytes. `equals` doesn't if the sizes differ, or if one strand is a copy of the other.
+- Both compactions need it, for each strand or dictionary entry that you hand them. A walk may still reach one twice.
 
-A compaction that's handed such a strand panics, or leaves it not held by that store. But if it returns, it may have spoiled the strand, so that even the store that made it panics or reads other text. That goes for a dictionary's entries too, and it's an open bug in REVIEWS.md. So keep each strand and dictionary only in its own store's compaction.
+There's a limit on telling stores apart. Where another store, or a saved copy, has text with the same first four bytes at the same place, `holds` can't tell. If that store has enough bytes from there on, `holds` says true, and calls read those bytes. A compaction can't tell either. It keeps those bytes and updates the strand or entry to point at them, with no panic. After that, even the store that made it may panic or read other text. Paths and URLs tend to start alike, so don't count on a panic to catch a mix-up.
 
-There's a limit on telling stores apart. Where another store, or a saved copy, has text with the same first four bytes at the same place, `holds` can't tell. If that store has enough bytes from there on, `holds` says true, and calls read those bytes. So if you undo by putting back a saved store, drop the strands that you've made since.
+If you undo by putting back a saved store, drop the strands that you've made since.
 
 ## Dictionaries
 A `Dictionary` gives each distinct text a number, counting from 0, so that you store it once and count in a plain list. Its long texts are in one of your stores, which other dictionaries and strands may share.
@@ -91,7 +92,7 @@ To undo a bad batch, take back from the number that its first new text got. Abov
 
 If you leave a dictionary out of a compaction, its long entries go stale, and `get` gives stale strands for them. Short texts, `size`, `numbers`, `remove` and `take_back` still work. Entering or looking up a stale entry's text panics, and so does keeping the dictionary later. Any other long text gets the right answer or a panic. To recover, remove each entry whose strand the store doesn't hold.
 
-Entering or looking up a strand that the store doesn't hold panics. With the wrong store, a dictionary gives the right answer or panics, apart from the bug and the limit under "More than one store".
+Entering or looking up a strand that the store doesn't hold panics. With the wrong store, a dictionary gives the right answer or panics, apart from the limit under "More than one store".
 
 ## Speed
 bench/catalogue.stet cleans, sorts, searches and compacts four columns of a million labels. These are its milliseconds for each column, as the median of five runs on four cores of a 2 GHz Xeon. To run it yourself: `stet build bench/catalogue.stet -o tmp/catalogue && tmp/catalogue`.
@@ -140,7 +141,7 @@ Proved:
 - **`compact`** changes no survivor's text, and each byte that it keeps is part of a survivor.
 - **`compact_with`** gives each strand that's kept its old text, and never grows the store. That's proved of each call of `keep`, and of a whole walk over a list. It's up to your walk to reach every strand both times.
 - **Stale strands.** Both compactions make every other long strand stale, for good. `holds` is false for a stale strand.
-- **Strands that aren't held.** Reading, slicing, trimming or changing the case of one never gives a result, and nor does joining it to a strand that isn't empty. `equals`, `less` and `compare` answer only when they don't need its text, and the sorts never read other text in its place. After `compact`, or `compact_with` over a list, the store that was compacted still doesn't hold it. Nothing is proved about what its own store then reads.
+- **Strands that aren't held.** Reading, slicing, trimming or changing the case of one never gives a result, and nor does joining it to a strand that isn't empty. `equals`, `less` and `compare` answer only when they don't need its text, and the sorts never read other text in its place. `compact` never returns if it's handed one, and nor does a walk over a list or a dictionary that has one. In any walk, `keep` only returns for a strand that the store held before the compaction or, in the second walk, holds after it.
 - **Building up a string.** If `s` is long and is the last thing in the store, `store.join(s, store.add(piece))` stores only the piece, and its result is then the last thing. Joining any list of pieces from left to right, with nothing else stored meanwhile, adds no more bytes to the store than the result has.
 - **Failures.** `add` and `join` fail exactly when the result would be too long, and then leave the store as it was.
 - **No panics** in adding, reading, comparing, slicing within range, trimming, joining or changing case.

@@ -181,7 +181,8 @@ pub fn Dictionary.numbers_by_text(self, store: Store) -> List<Int> {
   numbered.map(pair => pair.0)
 }
 
-// Has all of a dictionary's entries survive the compaction. It panics if one is already stale.
+// Has all of a dictionary's entries survive the compaction. It panics if the store doesn't hold
+// one.
 pub fn Keeper.keep_dictionary(edit self, edit dictionary: Dictionary) {
   claim @has_kept(old self, dictionary.entries, (old dictionary).entries, dictionary.size())
   claim dictionary.next_number == (old dictionary).next_number

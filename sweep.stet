@@ -13,6 +13,7 @@ Place is Words {
 }
 
 fn Store.sweep(edit self, edit strands: [Strand]) {
+  claim (old self).holds_all(old strands)
   claim @base == old @base + (old self).size() and @size() <= (old self).size()
   claim every i, s in old strands {
     if s.is_inline() {
@@ -124,7 +125,7 @@ inline fn Run.slide(
 // The long strands are counted first, so that the cores fill one list of just the right size.
 fn Store.places_of(self, strands: [Strand]) -> List<Place> {
   claim result == @places_in(strands, 0, strands.size)
-  claim @can_locate(strands, 0, strands.size)
+  claim @holds_range(strands, 0, strands.size)
 
   blank = Place { start: 0, position: 0 }
   if strands.size <= part_size {
@@ -147,7 +148,7 @@ fn Store.places_of(self, strands: [Strand]) -> List<Place> {
   var places = List.filled(total, blank)
   parallel.parts(edit places, bounds, (i, edit part) => {
     invariant places[..bounds[i]] == @places_in(strands, 0, part_edge(i, strands.size))
-    invariant @can_locate(strands, 0, part_edge(i, strands.size))
+    invariant @holds_range(strands, 0, part_edge(i, strands.size))
 
     (from, to) = (part_edge(i, strands.size), part_edge(i + 1, strands.size))
     proof places_adjoin(self, strands, from, to)
@@ -161,7 +162,7 @@ fn Store.places_of(self, strands: [Strand]) -> List<Place> {
 fn Store.find_places(self, strands: [Strand], from: Size, to: Size, edit places: [Place]) {
   require from <= to <= strands.size
   claim if places.size == @places_in(strands, from, to).size {
-    places == @places_in(strands, from, to) and @can_locate(strands, from, to)
+    places == @places_in(strands, from, to) and @holds_range(strands, from, to)
   }
 
   if places.is_empty() { return }
@@ -169,13 +170,11 @@ fn Store.find_places(self, strands: [Strand], from: Size, to: Size, edit places:
   var found = 0
   for position in from..to {
     invariant 0 <= found <= places.size and places[..found] == @places_in(strands, from, position)
-    invariant @can_locate(strands, from, position)
+    invariant @holds_range(strands, from, position)
 
     if strands[position].is_inline() { continue }
 
-    // Checking the prefix would cost a cache miss. If it's wrong, it's still wrong after the move.
-    start = locate(strands[position], @base, @size()) else panic(not_held)
-    places[found] = Place { start, position }
+    places[found] = Place { start: @start_of(strands[position]), position }
     found += 1
   }
 }

@@ -363,6 +363,18 @@ test "strands in records survive, even if the walk meets one twice" {
   expect store.size() == 30
 }
 
+data Row { name: Strand, line: Str }
+
+fn keep_row(edit keeper: Keeper, edit row: Row) { keeper.keep(edit row.name) }
+
+test "a walk's helper can take a record that holds a borrow" {
+  var store = Store.new()
+  line: Text = "1815,Augusta Ada King"
+  var row = Row { name: store.add(line[5..]), line }
+  store.compact_with((edit keeper) => keep_row(edit keeper, edit row))
+  expect_text(store, row.name, row.line[5..])
+}
+
 test "a strand that was left out isn't mistaken for the text that takes its place" {
   var store = Store.new()
   stale = store.add("same prefix, old text")

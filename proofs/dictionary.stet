@@ -124,11 +124,11 @@ spec fn Keeper.has_kept(
         and entry.is_right()
         and (at >= count
           or @before.holds(was.strand)
-          or (not is_finding and @after.holds(was.strand)))
+          or (not is_finding and @store.holds(was.strand)))
         and if is_finding or at >= count {
           entry.strand == was.strand
         } else {
-          if @before.reads(was.strand, was.text) { @after.reads(entry.strand, was.text) }
+          if @before.reads(was.strand, was.text) { @store.reads(entry.strand, was.text) }
         }
     }
 }

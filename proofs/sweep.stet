@@ -29,11 +29,9 @@ spec fn Run.has_packed(self, packed: [u8], buffer: [u8], text: [u8]) -> Bool {
     and every at in @start..text.size { buffer[at] == text[at] }
 }
 
-// Whether the text of each long strand in `from..to` is inside the buffer.
-spec fn Store.can_locate(self, strands: [Strand], from: Int, to: Int) -> Bool {
-  0 <= from and to <= strands.size and every i in from..to {
-    strands[i].is_inline() or locate(strands[i], @base, @size()) is not none
-  }
+// Whether the store holds each strand in `from..to`.
+spec fn Store.holds_range(self, strands: [Strand], from: Int, to: Int) -> Bool {
+  0 <= from and to <= strands.size and every i in from..to { @holds(strands[i]) }
 }
 
 spec fn Store.place_of(self, s: Strand, position: Size) -> Place {
@@ -86,7 +84,7 @@ proof fn finds_all_places(store: Store, strands: [Strand], end: Size) {
 proof fn sorted_places(store: Store, strands: [Strand], places: [Place], unsorted: [Place]) {
   require strands.size <= 1 << 48,
     unsorted == store.places_in(strands, 0, strands.size),
-    store.can_locate(strands, 0, strands.size)
+    store.holds_range(strands, 0, strands.size)
   require is_permutation(places, unsorted), radix.is_sorted(places)
   claim every j in 0..places.size {
     every i in 0..j {

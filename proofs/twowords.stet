@@ -51,7 +51,7 @@ fn compact_by_walk(edit store: Store, edit strands: [Strand]) {
       } else {
         identical(keeper, start) and every i in 0..at {
           if start.before.holds(unvisited[i]) {
-            start.after.reads(strands[i], start.before.text_of(unvisited[i]))
+            start.store.reads(strands[i], start.before.text_of(unvisited[i]))
           }
         }
       }

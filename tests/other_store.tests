@@ -146,6 +146,9 @@ test "text with the same first four bytes at the same place passes for a strand'
   s = first.add("alice@example.com")
   _ = store.add("alicia's private diary")
   expect_text(store, s, "alicia's private ")
+
+  // It does in a compaction too, which leaves it no good with its own store.
+  expect not first.holds(compact(each(Way.all), store, [s])[0])
 }
 
 // Returns slices of a new text, which has so few letters that many of them start alike.
