@@ -1,0 +1,33 @@
+// Sorts lists with strands that aren't held. Small lists are sorted another way, so these are
+// large.
+import twowords { Store, Strand }
+import ../samples { expect_panic }
+
+data Record { label: Strand, position: Int }
+
+fn house_number(i: Int) -> Int { 1000 + 7919 * i % 9000 }
+
+test "stale addresses are sorted among many ties, unless two start alike" {
+  var store = Store.new(), records = List<Record>()
+  for i in 0..300 {
+    for text in ["{house_number(i)} Long Street", "n/a"] {
+      records.push(Record { label: store.add(text), position: records.size })
+    }
+  }
+
+  wide_street = Record { label: store.add("1000 Wide Street"), position: records.size }
+  store.compact_with((edit _keeper) => {})
+  if each(false, true) { store = Store.new() }
+
+  expect_panic(() => {
+    var more = records + [wide_street]
+    store.sort_by(edit more, record => record.label)
+    more
+  })
+
+  store.sort_by(edit records, record => record.label)
+  homes = List.filled_by(300, i => i).sorted_by(house_number)
+  expect house_number(homes[0]) == 1000 and house_number(homes[299]) == 9975
+  expect records.map(record => record.position)
+    == homes.map(i => 2 * i) + List.filled_by(300, i => 2 * i + 1)
+}
