@@ -47,6 +47,17 @@ pub fn words_need_no_store(store: Store, a: Strand, b: Strand) {
   if a.prefix() != b.prefix() or a.size() != b.size() or a == b { _ = store.equals(a, b) }
 }
 
+// However many records there are, a strand needn't be held unless a different one starts like it.
+pub fn sorting_records_never_panics(store: Store, edit records: [(Strand, Int)]) {
+  proved require every (a, _) in records {
+    every (b, _) in records { store.holds(a) or a == b or a.prefix() != b.prefix() }
+  }
+
+  claim never panics
+
+  store.sort_by(edit records, record => record.0)
+}
+
 pub fn joining_never_panics(edit store: Store, a: Strand, b: Strand) -> Strand fails TooLong {
   require store.holds(a), store.holds(b)
   claim never panics

@@ -1,5 +1,5 @@
-// Sorts lists with strands that aren't held. Small lists are sorted another way, so these are
-// large.
+// Sorts strands that aren't held, in lists that are large enough for all of std's ways to sort.
+import random
 import twowords { Store, Strand }
 import ../samples { expect_panic }
 
@@ -30,4 +30,22 @@ test "stale addresses are sorted among many ties, unless two start alike" {
   expect house_number(homes[0]) == 1000 and house_number(homes[299]) == 9975
   expect records.map(record => record.position)
     == homes.map(i => 2 * i) + List.filled_by(300, i => 2 * i + 1)
+}
+
+// The list picks from stale strands that each start in their own way, and from held ones that tie.
+test "records are in byte order, and copies of a stale strand tie" (seed: u16) {
+  var rng = random.new(seed), store = Store.new()
+  var texts = List.filled_by(1 + rng.below(40), i => "{house_number(i)} Long Street")
+  var strands = texts.map(text => store.add(text))
+  store.compact_with((edit _keeper) => {})
+  for text in ["", "5", "n/a", "not known at this address", "not known yet"] {
+    texts.push(text)
+    strands.push(store.add(text))
+  }
+
+  picks = List.filled_by(rng.below(1 << rng.below(11)), _ => rng.below(texts.size))
+  var records = List.filled_by(picks.size, i => Record { label: strands[picks[i]], position: i })
+  store.sort_by(edit records, record => record.label)
+  expect records.map(record => record.position)
+    == picks.sorted_indexes((a, b) => texts[a] < texts[b])
 }
