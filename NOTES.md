@@ -19,6 +19,7 @@
 13. A dictionary that was left out of a compaction, or is used with the wrong store, gives the right answer or panics, within the limit on telling stores apart. Entering or looking up a stale entry's text always panics.
 14. After taking back from a number, a dictionary has exactly those of its entries that were below that number, each with the same number and text.
 15. A compaction by the wrong store never makes a strand or an entry read other text, within the limit on telling stores apart. It panics when it's handed one that its store doesn't hold.
+16. A sort of any size never panics for a strand that isn't held, unless another in the list starts with the same four bytes.
 
 ## Other rules
 The owner has decided these:

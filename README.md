@@ -57,7 +57,7 @@ store.compact_with((edit keeper) => {
 Use a long strand only with the store that made it. If `store.holds(s)` is false, every call that needs the text of `s` panics:
 - Reading, slicing, trimming and changing case always need it.
 - `join` needs it on either side, even if nothing would be copied. But a join with an empty strand just returns the other.
-- Comparing and sorting need it if another strand starts with the same four bytes. `equals` doesn't if the sizes differ, or if one strand is a copy of the other.
+- Comparing and sorting need it if another strand starts with the same four bytes. `equals` doesn't if the sizes differ, or if one strand is a copy of the other. `sort_by` treats copies of one strand as a tie, but `less`, `compare` and `sort` panic for them. So use the store's sorts, since `sort_with` may give `less` one item twice.
 - Both compactions need it, for each strand or dictionary entry that you hand them. A walk may still reach one twice.
 
 There's a limit on telling stores apart. Where another store, or a saved copy, has text with the same first four bytes at the same place, `holds` can't tell. If that store has enough bytes from there on, `holds` says true, and calls read those bytes. A compaction can't tell either. It keeps those bytes and updates the strand or entry to point at them, with no panic. After that, even the store that made it may panic or read other text. Paths and URLs tend to start alike, so don't count on a panic to catch a mix-up.
@@ -108,7 +108,7 @@ test/million.stet times each call beside a `List<u8>` for each label. There a mi
 
 - **Cores.** `sort` and `compact` use all the cores for a list of tens of thousands of strands or more. On one core, the sorts above take a little over twice as long. The runtime for threads adds about 1 MB to a program.
 - **`less` is tuned for searching a large list.** It branches on strands that start alike, so that the processor can load the next step early. In a list that fits in the cache, that makes a search about 1.5 times slower than it could be. It also makes `sort_with` two or three times slower, so sort records with `store.sort_by`. That's still slow if they're long and share a prefix.
-- **Repeats of a very long string.** `less`, `compare` and the sorts read equal strands to their end, even copies of one strand. Sorting 100,000 copies of a 1 MB string takes about 14 seconds.
+- **Repeats of a very long string.** `less`, `compare` and the sorts read equal strands to their end. Only `sort_by` skips copies of one strand, and `sort` takes about 14 seconds for 100,000 copies of a 1 MB string.
 - **Building up a string.** A loop of `s = store.join(s, store.add(piece))` stores each piece once, except that a long piece is stored twice if `s` has only 1 to 12 bytes so far. But a join copies all of `s` if anything other than its piece has been stored after `s`, and then 4,000 lines can take hundreds of megabytes. That happens if you trim or change the case of long pieces as you go, build two strings by turns, or add at the front. In those cases make all the pieces first, and then join them from left to right, one string at a time. Those joins never add more bytes to the store than the result has.
 - **Memory.** `sort` needs about an eighth of the list's size, and 32 bytes for each long strand in a large run with one prefix. `compact` needs 16 bytes for each long strand, and `compact_with` a quarter of the store's size. Both also make a copy of the text that survives.
 
@@ -141,7 +141,7 @@ Proved:
 - **`compact`** changes no survivor's text, and each byte that it keeps is part of a survivor.
 - **`compact_with`** gives each strand that's kept its old text, and never grows the store. That's proved of each call of `keep`, and of a whole walk over a list. It's up to your walk to reach every strand both times.
 - **Stale strands.** Both compactions make every other long strand stale, for good. `holds` is false for a stale strand.
-- **Strands that aren't held.** Reading, slicing, trimming or changing the case of one never gives a result, and nor does joining it to a strand that isn't empty. `equals`, `less` and `compare` answer only when they don't need its text, and the sorts never read other text in its place. `compact` never returns if it's handed one, and nor does a walk over a list or a dictionary that has one. In any walk, `keep` only returns for a strand that the store held before the compaction or, in the second walk, holds after it.
+- **Strands that aren't held.** Reading, slicing, trimming or changing the case of one never gives a result, and nor does joining it to a strand that isn't empty. `equals`, `less` and `compare` answer only when they don't need its text, and the sorts never read other text in its place. `sort_by` only reads the store for a long strand that starts like a different one. If the list has no such strand, it never panics, at any size and with any store. Those two are also proved for a sample type of record. `compact` never returns if it's handed one, and nor does a walk over a list or a dictionary that has one. In any walk, `keep` only returns for a strand that the store held before the compaction or, in the second walk, holds after it.
 - **Building up a string.** If `s` is long and is the last thing in the store, `store.join(s, store.add(piece))` stores only the piece, and its result is then the last thing. Joining any list of pieces from left to right, with nothing else stored meanwhile, adds no more bytes to the store than the result has.
 - **Failures.** `add` and `join` fail exactly when the result would be too long, and then leave the store as it was.
 - **No panics** in adding, reading, comparing, slicing within range, trimming, joining or changing case.
@@ -157,10 +157,11 @@ Proved of a dictionary, as long as the store doesn't mistake other text for an e
 - **Compacting its own store.** After a walk that keeps just the dictionary, it has the same numbers and texts, and the store holds them all. If it's left out, its long entries are stale.
 
 Only tested, against plain lists of bytes:
-- That the sorts and compactions finish without a panic. Their proofs are about calls that return.
+- That the compactions and all other sorts finish without a panic. Their proofs are about calls that return.
 - That records which tie in `sort_by` stay in their order.
 - That `compact_with` keeps nothing but the survivors' text.
-- That a sort panics exactly when a strand that isn't held starts like another, and that `with_bytes` panics before it calls your closure.
+- That a sort panics exactly when a strand that isn't held starts like another, apart from its copies in `sort_by`, and otherwise puts it in byte order.
+- That `with_bytes` panics before it calls your closure.
 - That entering, looking up a strand, removing, taking back, listing and keeping a dictionary finish without a panic, and that its hashes spread texts evenly.
 - That taking back is quick, and that the next compaction drops the batch's text.
 - Walks that keep a dictionary beside others or beside strands, and listing stale entries in byte order.

@@ -47,10 +47,11 @@ pub fn words_need_no_store(store: Store, a: Strand, b: Strand) {
   if a.prefix() != b.prefix() or a.size() != b.size() or a == b { _ = store.equals(a, b) }
 }
 
-// However many records there are, a strand needn't be held unless a different one starts like it.
+// Any number of records can be sorted with any store, if no long strand starts like a different
+// one.
 pub fn sorting_records_never_panics(store: Store, edit records: [(Strand, Int)]) {
   proved require every (a, _) in records {
-    every (b, _) in records { store.holds(a) or a == b or a.prefix() != b.prefix() }
+    every (b, _) in records { a.is_inline() or a == b or a.prefix() != b.prefix() }
   }
 
   claim never panics

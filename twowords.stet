@@ -293,6 +293,7 @@ pub spec fn Store.is_sorted(self, strands: [Strand]) -> Bool {
 
 // Sorts records into the byte order of a strand in each. Those that tie stay in their order. It's
 // quicker than `sort_with` and `less`, since a sort gains nothing from that function's branches.
+// The store is only read for a long strand that starts like another, which isn't a copy of it.
 pub inline fn Store.sort_by<T: Any>(self, edit items: [T], key: fn(T) -> Strand) {
   claim is_permutation(items, old items)
   claim if (old items).all(item => @holds(key(item))) {
@@ -303,10 +304,11 @@ pub inline fn Store.sort_by<T: Any>(self, edit items: [T], key: fn(T) -> Strand)
     keeps_ties(items, old items, (a, b) => @text_of(key(a)) < @text_of(key(b)))
   }
 
-  // With the claim on `sorts_before`, these say that inline keys leave the store untouched.
+  // With the claims on `sorts_before`, these say that the store is only touched for a long key that
+  // starts like a different one.
   claim never uses buffer.touch except [Store.sorts_before, key]
   claim before Store.sorts_before(_, a, b) {
-    if (old items).all(item => key(item).is_inline()) { a.is_inline() and b.is_inline() }
+    (any item in old items { key(item) == a }) and (any item in old items { key(item) == b })
   } except [key]
 
   // As in `sort`, text is only read by `stored`.
@@ -329,14 +331,16 @@ pub inline fn Store.sort_by<T: Any>(self, edit items: [T], key: fn(T) -> Strand)
   }
 }
 
-// The same as `less`, with one branch.
+// The same as `less`, with one branch where the words decide. Copies of one strand tie without
+// their text, since a sort may compare an item with itself.
 inline fn Store.sorts_before(self, a: Strand, b: Strand) -> Bool {
   claim if @holds(a) and @holds(b) { result == (@text_of(a) < @text_of(b)) }
   claim if a.is_inline() and b.is_inline() { is_untouched() }
-  claim if a.prefix() == b.prefix() { @holds(a) and @holds(b) }
+  claim if a == b or a.prefix() != b.prefix() { is_untouched() }
+  claim if a == b { not result } else if a.prefix() == b.prefix() { @holds(a) and @holds(b) }
 
   proof words_agree_with_text(self, a, b)
-  if strand.words_decide(a, b) { strand.words_less(a, b) } else { @less_by_text(a, b) }
+  if strand.words_decide(a, b) { strand.words_less(a, b) } else { a != b and @less_by_text(a, b) }
 }
 
 // Returns the bytes `from..to`. A long result shares its text with `s`, so nothing is added to the

@@ -49,3 +49,22 @@ test "records are in byte order, and copies of a stale strand tie" (seed: u16) {
   expect records.map(record => record.position)
     == picks.sorted_indexes((a, b) => texts[a] < texts[b])
 }
+
+test "copies of a stale strand tie in sort_by, and sort panics for them" {
+  var store = Store.new()
+  (stale, alike) = (store.add("1000 Long Street"), store.add("1000 Wide Street"))
+  store.compact_with((edit _keeper) => {})
+  var copies = List.filled(each(2, 600), stale)
+  store.sort_by(edit copies, s => s)
+  expect_panic(() => {
+    var sorted = copy copies
+    store.sort(edit sorted)
+    sorted
+  })
+
+  expect_panic(() => {
+    var sorted = copies + [alike]
+    store.sort_by(edit sorted, s => s)
+    sorted
+  })
+}
