@@ -24,5 +24,17 @@ test "texts that start and end alike are spread as if at random" {
   expect homes.size > 1550
 }
 
+test "a counter isn't lost beside these eight bytes" {
+  run: u64 = 0xa076_1d64_78bd_642f
+  padding = "x".repeat(each(0, 1, 4, 36, 88))
+  start = if padding.is_empty() { run.be_bytes() } else { run.le_bytes() }
+  var homes = Set<u32>()
+  for i in 0..2048 {
+    homes.add(of_any(concat([start, u32(i).be_bytes(), padding])) & 4095)
+  }
+
+  expect homes.size > 1550
+}
+
 // Other tests rely on this.
 expect colliding.all(((a, b)) => of_any(a) == of_any(b))

@@ -1,5 +1,6 @@
 // Runs a million texts through a dictionary. Each check takes under a second if a call's steps
 // don't grow, and many minutes if they do, so the time limit suits any machine.
+import codec
 import twowords { Dictionary, Store }
 
 const count = 1_000_000
@@ -10,10 +11,10 @@ fn check(what: Str, is_right: Bool) {
   panic("a check failed")
 }
 
-// Checks a step for each i below `count`, and prints the time.
-fn check_each<E>(what: Str, is_right: fn(Int) -> Bool fails E) fails E {
+// Checks a step for each i below `steps`, and prints the time.
+fn check_each<E>(what: Str, is_right: fn(Int) -> Bool fails E, steps: Int = count) fails E {
   start = Clock.monotonic()
-  for i in 0..count {
+  for i in 0..steps {
     check(what, is_right(i))
     if i % 1000 == 0 {
       check("the time for {what}", Clock.monotonic() - start < 20s)
@@ -54,6 +55,19 @@ fn come_and_go(margin: Str, window: Int) {
     latest.enter(edit store, "{margin}{i}{margin}") == i
       and latest.remove(i - window) == (i >= window)
   })
+}
+
+// The texts differ only in a binary counter, which is right after their shared start.
+fn count_after(start: [u8], padding: Size) {
+  var store = Store.new(), texts = Dictionary.new()
+  end = "x".repeat(padding)
+  check_each(
+    "a counter after {codec.hex(start)}, and then {padding} bytes",
+    i => texts.enter(edit store, concat([start, u32(i).be_bytes(), end])) == i,
+    steps: 200_000,
+  )
+
+  check("taking back counted texts", texts.take_back(0) == 200_000)
 }
 
 fn enter_one_text_again() {
@@ -106,6 +120,10 @@ fn main() {
   for margin in [3, 16, 50] {
     for window in [1000, 262_000] { come_and_go("x".repeat(margin), window) }
   }
+
+  start: u64 = 0xa076_1d64_78bd_642f
+  count_after(start.be_bytes(), 0)
+  for padding in [1, 4, 36, 88] { count_after(start.le_bytes(), padding) }
 
   enter_one_text_again()
   take_back_one_by_one()
