@@ -54,4 +54,11 @@ inline fn mix(first: u64, second: u64) -> u64 {
   a.mul_high(b) ^ (a *% b)
 }
 
+// Whatever two texts share in one word, any difference in the other gets through.
+pub proof fn each_word_counts(shared: u64, a: u64, b: u64) {
+  require a != b
+  claim mix(shared, a) != mix(shared, b)
+  claim mix(a, shared) != mix(b, shared)
+}
+
 inline fn finish(state: u64) -> u32 { u32((state *% spread) >> 32) }

@@ -24,6 +24,23 @@ test "texts that start and end alike are spread as if at random" {
   expect homes.size > 1550
 }
 
+// The counter may be before or after the run, in its block or in another.
+test "a counter counts beside any run of eight bytes" (drawn: u64, places: (u8, u8), padding: u8) {
+  words = [drawn, 0, u64.max_value(), first_salt, ~first_salt, second_salt, ~second_salt]
+  size = 12 + Int(padding) % 60
+  (run_at, counter_at) = (Int(places.0) % (size / 8) * 8, Int(places.1) % size)
+  for word in words {
+    var text = List.filled(size, u8('x')), hashes = Set<u32>()
+    text.store_le64(run_at, word)
+    for i in 0..16 {
+      text[counter_at] = u8(i)
+      hashes.add(of_any(text))
+    }
+
+    expect hashes.size >= 15
+  }
+}
+
 test "a counter isn't lost beside these eight bytes" {
   run: u64 = 0xa076_1d64_78bd_642f
   padding = "x".repeat(each(0, 1, 4, 36, 88))
