@@ -113,19 +113,19 @@ test/million.stet times each call beside a `List<u8>` for each label. There a mi
 - **Memory.** `sort` needs about an eighth of the list's size, and 32 bytes for each long strand in a large run with one prefix. `compact` needs 16 bytes for each long strand, and `compact_with` a quarter of the store's size. Both also make a copy of the text that survives.
 
 ### Counting with a dictionary
-bench/counting.stet counts a million labels with a dictionary and a list, and with a `Map<List<u8>, Int>`. These are its median milliseconds, on one core of a shared machine. When that was quiet, the first four rows took 25 to 45% less.
+bench/counting.stet counts a million labels with a dictionary and a list, and with a `Map<List<u8>, Int>`. These are its median milliseconds, on one core of a shared machine. When that was busy, they took up to 70% more.
 
 | Column | Dictionary, from strands | Map, copying each strand out | Map, borrowing each strand | Dictionary, from bytes | Map, borrowing the bytes |
 |-|-|-|-|-|-|
-| 5,000 paths, in turn | 26 | 53 | 28 | 23 | 26 |
-| 5,000 paths, at random | 33 | 69 | 35 | 28 | 32 |
-| 300 short tags | 10 | 24 | 18 | 14 | 16 |
-| 5,000 short tags | 12 | 32 | 24 | 17 | 22 |
-| A million distinct paths | 235 | 241 | 203 | 267 | 205 |
+| 5,000 paths, in turn | 18 | 45 | 17 | 15 | 16 |
+| 5,000 paths, at random | 21 | 55 | 20 | 19 | 19 |
+| 300 short tags | 6 | 13 | 10 | 9 | 9 |
+| 5,000 short tags | 8 | 19 | 15 | 12 | 15 |
+| A million distinct paths | 180 | 220 | 154 | 211 | 150 |
 
-So for a column that repeats, a dictionary is about twice as quick as copying each label out as a key. A map that borrows the bytes, and only copies new keys, comes close on paths, and can tie from strands. It's quicker if nothing repeats.
+So for a column that repeats, a dictionary is about twice as quick as copying each label out as a key. A map that borrows the bytes, and only copies new keys, is about as quick on paths. It's quicker if nothing repeats.
 
-- **Growth.** On average, entering, looking up and removing take no more steps as a dictionary grows or as entries come and go. Every byte is hashed, so that includes texts which start and end alike. test/numbering.stet tries each with a million.
+- **Growth.** On average, entering, looking up and removing take no more steps as a dictionary grows or as entries come and go. That includes texts which start and end alike, since every byte is hashed, and no run of bytes can wipe out those beside it. test/numbering.stet tries each with a million.
 - **Taking back** takes at most a step for each number that the batch was given, even if you've removed its entry since. Earlier entries cost nothing, and nor do numbers that were already taken back. Taking back a million entries, one call for each, takes about 200 ms.
 - **Texts that an attacker chose can slow it down.** The hash has no secret key, so anyone can make texts that collide, short or long, and then each call takes a step for each of them. Entering 20,000 such texts took 620 ms, where ordinary ones took 3. The answers are still right. If people you don't trust choose the texts, limit how many they can enter.
 - **Memory.** A million entries take about 65 MB, apart from the store. That depends on the most entries at one time, and not on how many numbers have been given out. Like a Map, a dictionary has room for 2^32 - 1 at once.
@@ -153,6 +153,7 @@ Proved of a dictionary, as long as the store doesn't mistake other text for an e
 - **Looking up** gives the text's number, or none just if it isn't there. Looking up bytes never panics if they're short, or if the store holds every entry.
 - **Refusals.** Entering or looking up never gives an answer for a strand that the store doesn't hold, or for the text of an entry that it doesn't hold.
 - **Short texts.** Entering or looking up twelve bytes or fewer never reads or writes the store's bytes.
+- **Hashing.** Each step that mixes two 64-bit words gives a different result if just one of them changes, whatever the other is. How the steps are put together, and cut down to 32 bits, is only tested.
 - **Lists.** Both have each number once. `numbers` is in order, and so is `numbers_by_text` if the store holds every entry.
 - **Compacting its own store.** After a walk that keeps just the dictionary, it has the same numbers and texts, and the store holds them all. If it's left out, its long entries are stale.
 

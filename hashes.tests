@@ -26,7 +26,7 @@ test "texts that start and end alike are spread as if at random" {
 
 // The counter may be before or after the run, in its block or in another.
 test "a counter counts beside any run of eight bytes" (drawn: u64, places: (u8, u8), padding: u8) {
-  words = [drawn, 0, u64.max_value(), first_salt, ~first_salt, second_salt, ~second_salt]
+  words = [drawn, 0, u64.max_value(), spread, ~spread, factors[0], ~factors[0]]
   size = 12 + Int(padding) % 60
   (run_at, counter_at) = (Int(places.0) % (size / 8) * 8, Int(places.1) % size)
   for word in words {
@@ -48,6 +48,31 @@ test "a counter isn't lost beside these eight bytes" {
   var homes = Set<u32>()
   for i in 0..2048 {
     homes.add(of_any(concat([start, u32(i).be_bytes(), padding])) & 4095)
+  }
+
+  expect homes.size > 1550
+}
+
+// A product carries a word's top byte no further, so these are the likeliest bytes to cancel.
+test "the last bytes of any two words don't cancel" {
+  size = each(16, 24, 48, 80)
+  for first in 7..size by 8 {
+    for second in first + 8..size by 8 {
+      var text = List.filled(size, u8(0)), hashes = Set<u32>()
+      for i in 0..256 {
+        (text[first], text[second]) = (u8(i & 0xf0), u8((i & 0xf) << 4))
+        hashes.add(of_long(text))
+      }
+
+      expect hashes.size == 256
+    }
+  }
+}
+
+test "texts whose words are all 0 or -1 are spread as if at random" {
+  var homes = Set<u32>()
+  for i in 0..2048 {
+    homes.add(of_long(List.filled_by(88, at => u8(0xff * ((i >> (at / 8)) & 1)))) & 4095)
   }
 
   expect homes.size > 1550

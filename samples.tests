@@ -44,7 +44,7 @@ pub fn start_alike(a: Strand, b: Strand) -> Bool { a.prefix() == b.prefix() }
 
 // Each of these pairs has one hash. The first is short, the second long, and the third mixed.
 pub const colliding: List<(Text, Text)> = [
-  ("tag-110377", "tag-148184"),
-  ("/shop/items/177652.html", "/shop/items/199899.html"),
-  ("tag-175161", "/shop/items/70269.html"),
+  ("tag-123722", "tag-163169"),
+  ("/shop/items/145126.html", "/shop/items/182987.html"),
+  ("tag-167452", "/shop/items/103049.html"),
 ]
