@@ -62,7 +62,7 @@ Use a long strand only with the store that made it. If `store.holds(s)` is false
 
 There's a limit on telling stores apart. Where another store, or a saved copy, has text with the same first four bytes at the same place, `holds` can't tell. If that store has enough bytes from there on, `holds` says true, and calls read those bytes. A compaction can't tell either. It keeps those bytes and updates the strand or entry to point at them, with no panic. After that, even the store that made it may panic or read other text. Paths and URLs tend to start alike, so don't count on a panic to catch a mix-up.
 
-If you undo by putting back a saved store, drop the strands that you've made since.
+Putting back a saved store meets that limit, since new text goes where the undone text was. So if you undo that way, drop the strands that you've made since, and use `take_back` on the dictionary entries that you've made since. Otherwise an old number can read a new text. A long strand or entry that a compaction has kept since you saved counts as made since.
 
 ## Dictionaries
 A `Dictionary` gives each distinct text a number, counting from 0, so that you store it once and count in a plain list. Its long texts are in one of your stores, which other dictionaries and strands may share.

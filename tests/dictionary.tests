@@ -251,3 +251,14 @@ test "numbers that were taken back aren't given out again" {
   expect column.dictionary.take_back(2) == 3
   expect column.dictionary.numbers() == [0]
 }
+
+test "putting back a saved store is safe if the entries made since are taken back" {
+  var column = Column.new([])
+  saved = copy column.store
+  expect column.enter(path) == 0
+  column.store = saved
+  expect column.dictionary.take_back(0) == 1
+  expect column.enter("/shop/items/2.html") == 1
+  expect column.look_up(path) is none
+  expect column.dictionary.size() == 1 and column.store.size() == 18
+}
