@@ -1,7 +1,7 @@
 # Notes
 
 ## Open questions about the spec
-- **Should numbers that were taken back be given out again?** The ticket calls taking back an undo, but doesn't say. They aren't, since rule 10 says that a number never comes to stand for another text. So the next file's numbers go on after the bad file's, and a list of counts keeps its length.
+None.
 
 ## Rules that must always hold
 1. Strings compare and sort in ordinary byte order, even when they contain zero bytes.
@@ -26,9 +26,13 @@ The owner has decided these:
 - **The caller names the survivors of a compaction.** Values are freely copied, so the store can't track them.
 - **Positions count bytes.** A string is any bytes, and a slice can cut a UTF-8 character in two.
 - **A size has 32 bits,** since sixteen bytes also have to hold the prefix and the offset.
-- **A store has no id.** Where another store, or a saved copy, has text with the same first four bytes at the same place, `holds` can't tell.
+- **A store has no id.** Where another store, or a saved copy, has text with the same first four bytes at the same place, `holds` can't tell, and nor can a compaction.
 - **Strings get no room to grow.** The package is for many short labels, and their joins shouldn't pay for spare memory.
 - **Equal long strands may be read to their end** when they're compared.
+- **Numbers that were taken back are never given out again.**
+- **Taking back may take a step for each of the batch's entries that I've already removed.**
+- **Building up a string may store one long piece twice** after a short start.
+- **The hash has no secret key.** An attacker can choose texts that collide, but no shared run of bytes may make the bytes beside it count for nothing.
 
 A user would also notice these:
 - Long strands with equal text may change places in `sort`.
@@ -37,5 +41,4 @@ A user would also notice these:
 - A call that fails with `TooLong` leaves the store as it was.
 - A join that's too long fails with `TooLong` even if a strand isn't held, since the sizes settle that.
 - Looking up bytes that are too long for a strand gives none.
-- Keeping a dictionary that has a stale entry panics, as keeping that strand does. Remove the stale entries first.
-- Listing a dictionary in byte order needs an entry's text just when sorting its strands would. Listing from lowest to highest needs no store.
+- Listing a dictionary in byte order needs an entry's text just when `sort_by` on its strands would. Listing from lowest to highest needs no store.
