@@ -29,8 +29,6 @@ proof fn products_differ(a: u64, b: u64, factor: u64) {
   require a != b, factor % 2 == 1
   claim a *% factor != b *% factor
 
-  prove two_to(64) == Int(u64.max_value()) + 1 by { unfold two_to(64) 65 }
-
   if a *% factor == b *% factor {
     spec wraps = Int(a.mul_high(factor)) - Int(b.mul_high(factor))
     odd_factor_cancels(Int(a) - Int(b), Int(factor), wraps, 64)
@@ -50,8 +48,5 @@ proof fn odd_factor_cancels(n: Int, factor: Int, times: Int, bits: Int) {
   claim n == 0
   decreases bits
 
-  if bits > 0 {
-    prove n == 2 * (times * two_to(bits - 1) - n * (factor / 2))
-    odd_factor_cancels(n / 2, factor, times, bits - 1)
-  }
+  if bits > 0 { odd_factor_cancels(n / 2, factor, times, bits - 1) }
 }
