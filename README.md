@@ -141,7 +141,8 @@ Proved:
 - **`compact`** changes no survivor's text, and each byte that it keeps is part of a survivor.
 - **`compact_with`** gives each strand that's kept its old text, and never grows the store. That's proved of each call of `keep`, and of a whole walk over a list. It's up to your walk to reach every strand both times.
 - **Stale strands.** Both compactions make every other long strand stale, for good. `holds` is false for a stale strand.
-- **Strands that aren't held.** Reading, slicing, trimming or changing the case of one never gives a result, and nor does joining it to a strand that isn't empty. `equals`, `less` and `compare` answer only when they don't need its text, and the sorts never read other text in its place. `sort_by` only reads the store for a long strand that starts like a different one. If the list has no such strand, it never panics, at any size and with any store. Those two are also proved for a sample type of record. `compact` never returns if it's handed one, and nor does a walk over a list or a dictionary that has one. In any walk, `keep` only returns for a strand that the store held before the compaction or, in the second walk, holds after it.
+- **Strands that aren't held.** Reading, slicing, trimming or changing the case of one never gives a result, and nor does joining it to a strand that isn't empty. `equals`, `less` and `compare` answer only when they don't need its text, and the sorts never read other text in its place. `compact` never returns if it's handed such a strand, and nor does a walk over a list or a dictionary that has one. In any walk, `keep` only returns for a strand that the store held before the compaction or, in the second walk, holds after it.
+- **Sorting records without their text.** `sort_by` only reads the store for a long strand that starts like a different strand in the list. If the list has none, it never panics, at any size and with any store. Again that's proved for a sample type of record.
 - **Building up a string.** If `s` is long and is the last thing in the store, `store.join(s, store.add(piece))` stores only the piece, and its result is then the last thing. Joining any list of pieces from left to right, with nothing else stored meanwhile, adds no more bytes to the store than the result has.
 - **Failures.** `add` and `join` fail exactly when the result would be too long, and then leave the store as it was.
 - **No panics** in adding, reading, comparing, slicing within range, trimming, joining or changing case.
@@ -158,7 +159,7 @@ Proved of a dictionary, as long as the store doesn't mistake other text for an e
 - **Compacting its own store.** After a walk that keeps just the dictionary, it has the same numbers and texts, and the store holds them all. If it's left out, its long entries are stale.
 
 Only tested, against plain lists of bytes:
-- That the compactions and all other sorts finish without a panic. Their proofs are about calls that return.
+- That the sorts and compactions finish without a panic, apart from that case of `sort_by`. Their proofs are about calls that return.
 - That records which tie in `sort_by` stay in their order.
 - That `compact_with` keeps nothing but the survivors' text.
 - That a sort panics exactly when a strand that isn't held starts like another, apart from its copies in `sort_by`, and otherwise puts it in byte order.
