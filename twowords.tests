@@ -131,6 +131,19 @@ test "building up one string from long pieces, added as they come, stores each o
   expect store.size() == 20 * line.size
 }
 
+test "a long piece after a short start is stored twice, until a compaction" {
+  var store = Store.new(), s = Strand.empty()
+  pieces: List<Text> = ["# ", "x".repeat(1000), "y".repeat(1000)]
+  for piece in pieces { s = store.join(s, store.add(piece)) }
+  expect_text(store, s, pieces.join(""))
+  expect s.size() == 2002 and store.size() == 3002
+
+  var kept = [s]
+  store.compact(edit kept)
+  expect_text(store, kept[0], pieces.join(""))
+  expect store.size() == 2002
+}
+
 test "4,000 lines that are trimmed first, and then joined, are copied once" {
   var store = Store.new(), whole = Strand.empty()
   lines = List.filled_by(4000, i => "Line number {10_000 + i} of the Report, padded")
@@ -251,6 +264,19 @@ test "a long strand that's already in that case isn't copied" {
   expect store.lower_ascii(s) == s and store.size() == s.size()
 }
 
+test "changing a slice's case leaves the strand that it came from" {
+  var store = Store.new()
+  whole = store.add("the Quick brown fox jumps")
+  end = store.slice(whole, 10, 25)
+  lower = store.lower_ascii(end)
+  expect_text(store, lower, "brown fox jumps")
+  expect store.size() == 25
+  upper = store.upper_ascii(end)
+  expect_text(store, upper, "BROWN FOX JUMPS")
+  expect store.size() == 40
+  expect_text(store, whole, "the Quick brown fox jumps")
+}
+
 test "sorting agrees with sorting plain bytes" (shared: Sample, samples: List<(Bool, Sample)>) {
   texts = samples.map(((is_shared, sample)) => {
     if is_shared { shared.bytes().first_items(6) + sample.bytes() } else { sample.bytes() }
@@ -318,6 +344,22 @@ test "compacting keeps just the text that the survivors use, and shared text onc
   expect_text(store, kept[2], "tiny")
   expect_text(store, kept[3], "brown fox jumps")
   expect store.size() == "quick brown fox jumps".size + last.size()
+}
+
+test "two joins to one strand keep their own text, and a compaction drops the one left out" {
+  var store = Store.new()
+  name = store.add("Alexandra Hamilton")
+  junior = store.join(name, store.add(" Jr"))
+  expect store.size() == 21
+  senior = store.join(name, store.add(" Sr"))
+  expect store.size() == 42
+  expect_text(store, junior, "Alexandra Hamilton Jr")
+
+  var kept = [name, junior]
+  store.compact(edit kept)
+  expect_text(store, kept[0], "Alexandra Hamilton")
+  expect_text(store, kept[1], "Alexandra Hamilton Jr")
+  expect store.size() == 21 and not store.holds(senior)
 }
 
 // The two ways to compact share no code for finding what survives, so each checks the other.

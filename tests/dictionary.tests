@@ -87,6 +87,19 @@ test "numbers are listed from lowest to highest, or in byte order" {
   expect Dictionary.new().numbers_by_text(column.store).is_empty()
 }
 
+test "zero bytes at the end make a different text, on either side of twelve bytes" {
+  column = Column.new([
+    "abcdefghijkl\0",
+    "abcdefghijkl",
+    "abcdefghijk",
+    "abcdefghijk\0",
+    "abcdefghijk\0\0",
+  ])
+
+  expect column.dictionary.size() == 5 and column.store.size() == 26
+  expect column.dictionary.numbers_by_text(column.store) == [2, 3, 4, 1, 0]
+}
+
 test "a removed entry's number isn't given out again" {
   var column = pears()
   (number, text) = each((1, path), (4, "pear\0"))
@@ -128,6 +141,44 @@ test "dictionaries and strands share a store through a compaction" {
   expect store.size() == 17
   expect first.look_up_strand(store, s) == 1 and first.look_up(store, alice) == 1
   expect second.look_up_strand(store, s) == 0 and second.look_up(store, alice) == 0
+}
+
+test "entries that overlap share their text through a compaction" {
+  var column = Column.new([])
+  line = column.store.add("GET /shop/items/1.html HTTP/1.1")
+  expect column.dictionary.enter_strand(column.store, column.store.slice(line, 4, 22)) == 0
+  expect column.dictionary.enter_strand(column.store, column.store.slice(line, 9, 31)) == 1
+  expect column.store.size() == 31
+  column.compact()
+  expect column.store.size() == 27
+
+  column.dictionary.remove(0)
+  column.compact()
+  expect column.store.size() == 22
+  expect column.look_up("/items/1.html HTTP/1.1") == 1 and column.look_up(path) is none
+}
+
+test "a copy of a dictionary has its own entries, and has to be kept for itself" {
+  var store = Store.new(), first = Dictionary.new()
+  for text in ["fig", path] { _ = first.enter(edit store, text) }
+  var second = copy first
+  expect first.enter(edit store, "kiwi") == 2
+  expect second.enter(edit store, "plum") == 2
+  expect second.look_up(store, "kiwi") is none
+
+  keeps_both = each(true, false)
+  store.compact_with((edit keeper) => {
+    keeper.keep_dictionary(edit first)
+    if keeps_both { keeper.keep_dictionary(edit second) }
+  })
+
+  expect store.size() == 18
+  expect first.look_up(store, path) == 1 and second.look_up(store, "plum") == 2
+  if keeps_both {
+    expect second.look_up(store, path) == 1
+  } else {
+    expect_panic(() => second.look_up(store, path))
+  }
 }
 
 test "a walk can reach a dictionary and a strand twice" {

@@ -151,6 +151,39 @@ test "text with the same first four bytes at the same place passes for a strand'
   expect not first.holds(compact(each(Way.all), store, [s])[0])
 }
 
+test "a store that's put back holds its old strands, and not those that a compaction kept since" {
+  var store = Store.new()
+  s = store.add("Alexandra Hamilton")
+  saved = copy store
+  var kept = [s]
+  store.compact(edit kept)
+  expect store.size() == 18 and store.holds(kept[0]) and not store.holds(s)
+
+  store = saved
+  expect_text(store, s, "Alexandra Hamilton")
+  expect not store.holds(kept[0])
+}
+
+test "short slices of another store's strand can be kept in any compaction" {
+  var names = Store.new(), paths = Store.new()
+  name = names.add("Alexandra Hamilton")
+  var kept = [names.slice(name, 0, 12), names.slice(name, 10, 18)]
+  _ = paths.add("/shop/items/1.html")
+  if each(false, true) {
+    paths.compact(edit kept)
+  } else {
+    paths.compact_with((edit keeper) => {
+      for edit s in kept { keeper.keep(edit s) }
+    })
+  }
+
+  expect paths.size() == 0
+  for store in [names, paths] {
+    expect_text(store, kept[0], "Alexandra Ha")
+    expect_text(store, kept[1], "Hamilton")
+  }
+}
+
 // Returns slices of a new text, which has so few letters that many of them start alike.
 fn add_slices(edit store: Store, edit rng: Rng, count: Int) -> List<Strand> {
   size = 20 + rng.below(20)
