@@ -1,4 +1,4 @@
-// Generated strings, and the check that every result has to pass.
+// Generated strings, and the checks and steps that several files of tests share.
 import sim
 import tasks
 import ./twowords { Store, Strand }
@@ -37,6 +37,18 @@ pub fn expect_text(store: Store, s: Strand, expected: [u8]) {
 pub fn expect_panic<R: Copy + Owned, E: Copy>(call: concurrent fn() -> R fails E) {
   sim.allow_panics(1)
   expect tasks.isolated(f: call) fails tasks.StopReport { reason: :panic, .. }
+}
+
+pub type Way = list | walk
+
+// Compacts a store for one list of strands, by `compact` or by `compact_with`.
+pub fn compact_by(way: Way, edit store: Store, edit strands: [Strand]) {
+  match way {
+    :list => store.compact(edit strands)
+    :walk => store.compact_with((edit keeper) => {
+      for edit s in strands { keeper.keep(edit s) }
+    })
+  }
 }
 
 // Whether two strands have the same first four bytes, padded with zeros.

@@ -1,5 +1,6 @@
 import random
-import ./samples { Sample, expect_panic, expect_text }
+import ./samples { Sample, compact_by, expect_panic, expect_text }
+import ./tests/support { make_all_stale }
 
 test "any bytes read back as they were added" (sample: Sample) {
   var store = Store.new()
@@ -365,10 +366,7 @@ test "two joins to one strand keep their own text, and a compaction drops the on
 // The two ways to compact share no code for finding what survives, so each checks the other.
 fn expect_same_as_walk(take store: Store, take strands: List<Strand>) {
   var walked_store = copy store, walked = copy strands
-  walked_store.compact_with((edit keeper) => {
-    for edit s in walked { keeper.keep(edit s) }
-  })
-
+  compact_by(:walk, edit walked_store, edit walked)
   store.compact(edit strands)
   expect strands == walked and store == walked_store
 }
@@ -498,7 +496,7 @@ test "no call reads a stale strand, though other text with its prefix has taken 
   expect_panic(() => {
     var store = Store.new()
     var stale = store.add("Same prefix, old text")
-    store.compact_with((edit _) => {})
+    make_all_stale(edit store)
     fresh = store.add("Same prefix, new text")
     var both = [stale, fresh]
     match use {

@@ -2,6 +2,7 @@
 // don't grow, and many minutes if they do, so the time limit suits any machine.
 import codec
 import twowords { Dictionary, Store }
+import ../tests/support { make_all_stale }
 
 const count = 1_000_000
 
@@ -43,7 +44,7 @@ fn fill_and_empty() {
   in_order = List.filled_by(count, i => i)
   check("listing", paths.numbers() == in_order and paths.numbers_by_text(store) == in_order)
 
-  store.compact_with((edit _keeper) => {})
+  make_all_stale(edit store)
   check_each("removing stale entries", i => paths.remove(i))
   check("starting again", paths.size() == 0 and paths.enter(edit store, path(1_000_000)) == count)
 }

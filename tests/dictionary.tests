@@ -1,6 +1,7 @@
 // Uses dictionaries as a user of the package.
 import twowords { Dictionary, Store, Strand }
-import ../samples { colliding, expect_panic, expect_text }
+import ../samples { Way, colliding, compact_by, expect_panic, expect_text }
+import ./support { make_all_stale }
 
 const path = "/shop/items/1.html"
 const request = "GET /shop/items/1.html"
@@ -199,12 +200,7 @@ test "a walk can reach a dictionary and a strand twice" {
 
 test "a dictionary that's left out has stale entries, until they're removed" {
   var column = Column.new(["fig", alice]), nothing = List<Strand>()
-  if each(false, true) {
-    column.store.compact(edit nothing)
-  } else {
-    column.store.compact_with((edit _keeper) => {})
-  }
-
+  compact_by(each(Way.all), edit column.store, edit nothing)
   expect column.look_up("fig") == 0
   expect column.enter("kiwi") == 2
   expect column.dictionary.get(1) is some(stale) and not column.store.holds(stale)
@@ -227,7 +223,7 @@ test "a dictionary that's left out has stale entries, until they're removed" {
 
 test "stale entries are listed in byte order only if their first four bytes settle it" {
   var column = Column.new([diary, alice, "alice"])
-  column.store.compact_with((edit _keeper) => {})
+  make_all_stale(edit column.store)
   expect column.dictionary.numbers() == [0, 1, 2]
   expect_panic(() => column.dictionary.numbers_by_text(column.store))
   column.dictionary.remove(2)
@@ -248,7 +244,7 @@ test "texts with the same hash are different entries" {
 test "a short text doesn't need a stale entry that has its hash" {
   (short, long) = colliding[2]
   var column = Column.new([long])
-  column.store.compact_with((edit _keeper) => {})
+  make_all_stale(edit column.store)
   expect column.enter(short) == 1
   expect column.look_up(short) == 1
 }
@@ -286,7 +282,7 @@ test "any integer can be taken back from" {
 
 test "stale entries can be taken back" {
   var column = Column.new(["fig", alice])
-  column.store.compact_with((edit _keeper) => {})
+  make_all_stale(edit column.store)
   expect column.dictionary.take_back(1) == 1
   expect column.look_up(alice) is none and column.look_up("fig") == 0
 }

@@ -1,6 +1,6 @@
 // Runs any mix of calls, as a user of the package, beside plain lists of bytes.
 import twowords { Store, Strand }
-import ../samples { Sample, expect_text }
+import ../samples { Sample, compact_by, expect_text }
 
 // A u8 picks one of the strings so far, or a position in one.
 type Step =
@@ -84,14 +84,7 @@ fn Both.run(edit self, step: Step) {
     }
     :compact | :compact_with => {
       before = @strands.list()
-      if step is :compact {
-        @store.compact(edit @strands)
-      } else {
-        @store.compact_with((edit keeper) => {
-          for edit s in @strands { keeper.keep(edit s) }
-        })
-      }
-
+      compact_by(if step is :compact { :list } else { :walk }, edit @store, edit @strands)
       expect @store.size() <= @plain.sum(bytes => if bytes.size > 12 { bytes.size } else { 0 })
       expect before.all(s => @store.holds(s) == s.is_inline())
     }

@@ -1,7 +1,7 @@
 // Gives a store the strands of another store, as a user might by mistake.
 import random { Rng }
 import twowords { Dictionary, Store, Strand }
-import ../samples { expect_panic, expect_text, start_alike }
+import ../samples { Way, compact_by, expect_panic, expect_text, start_alike }
 
 // `own` and `like` are the store's. `s` is from another, and has the address of `own`.
 data Mixup { store: Store, s: Strand, own: Strand, like: Strand }
@@ -78,16 +78,8 @@ test "what the two words settle needs no store" {
   }
 }
 
-type Way = list | walk
-
 fn compact(way: Way, take store: Store, take kept: List<Strand>) -> List<Strand> {
-  match way {
-    :list => store.compact(edit kept)
-    :walk => store.compact_with((edit keeper) => {
-      for edit s in kept { keeper.keep(edit s) }
-    })
-  }
-
+  compact_by(way, edit store, edit kept)
   kept
 }
 
@@ -169,14 +161,7 @@ test "short slices of another store's strand can be kept in any compaction" {
   name = names.add("Alexandra Hamilton")
   var kept = [names.slice(name, 0, 12), names.slice(name, 10, 18)]
   _ = paths.add("/shop/items/1.html")
-  if each(false, true) {
-    paths.compact(edit kept)
-  } else {
-    paths.compact_with((edit keeper) => {
-      for edit s in kept { keeper.keep(edit s) }
-    })
-  }
-
+  compact_by(each(Way.all), edit paths, edit kept)
   expect paths.size() == 0
   for store in [names, paths] {
     expect_text(store, kept[0], "Alexandra Ha")

@@ -2,6 +2,7 @@
 import random
 import twowords { Store, Strand }
 import ../samples { expect_panic }
+import ./support { make_all_stale }
 
 data Record { label: Strand, position: Int }
 
@@ -16,7 +17,7 @@ test "stale addresses are sorted among many ties, unless two start alike" {
   }
 
   wide_street = Record { label: store.add("1000 Wide Street"), position: records.size }
-  store.compact_with((edit _keeper) => {})
+  make_all_stale(edit store)
   if each(false, true) { store = Store.new() }
 
   expect_panic(() => {
@@ -37,7 +38,7 @@ test "records are in byte order, and copies of a stale strand tie" (seed: u16) {
   var rng = random.new(seed), store = Store.new()
   var texts = List.filled_by(1 + rng.below(40), i => "{house_number(i)} Long Street")
   var strands = texts.map(text => store.add(text))
-  store.compact_with((edit _keeper) => {})
+  make_all_stale(edit store)
   for text in ["", "5", "n/a", "not known at this address", "not known yet"] {
     texts.push(text)
     strands.push(store.add(text))
@@ -53,7 +54,7 @@ test "records are in byte order, and copies of a stale strand tie" (seed: u16) {
 test "copies of a stale strand tie in sort_by, and sort panics for them" {
   var store = Store.new()
   (stale, alike) = (store.add("1000 Long Street"), store.add("1000 Wide Street"))
-  store.compact_with((edit _keeper) => {})
+  make_all_stale(edit store)
   var copies = List.filled(each(2, 600), stale)
   store.sort_by(edit copies, s => s)
   expect_panic(() => {
