@@ -39,6 +39,17 @@ pub fn expect_panic<R: Copy + Owned, E: Copy>(call: concurrent fn() -> R fails E
   expect tasks.isolated(f: call) fails tasks.StopReport { reason: :panic, .. }
 }
 
+// The edit is made to a copy, since a call that may panic can't change what it captures.
+pub fn expect_edit_panics<T: Copy + Owned, R: Copy + Owned, E: Copy>(
+  value: T,
+  change: concurrent fn(edit T) -> R fails E,
+) {
+  expect_panic(() => {
+    var changing = copy value
+    change(edit changing)
+  })
+}
+
 pub type Way = list | walk
 
 // Compacts a store for one list of strands, by `compact` or by `compact_with`.

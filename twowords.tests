@@ -1,5 +1,5 @@
 import random
-import ./samples { Sample, compact_by, expect_panic, expect_text }
+import ./samples { Sample, compact_by, expect_edit_panics, expect_panic, expect_text }
 import ./tests/support { make_all_stale }
 
 test "any bytes read back as they were added" (sample: Sample) {
@@ -424,32 +424,17 @@ test "a strand that was left out isn't mistaken for the text that takes its plac
 
   // The stale strand ends where the empty store does, which mustn't pass for being its last text.
   letter = store.add("x")
-  expect_panic(() => {
-    var joining = copy store
-    joining.join(stale, letter)
-  })
+  expect_edit_panics(store, (edit joining) => joining.join(stale, letter))
 
   // Nor is it the neighbor of the first new text, whose address follows on from its own.
   fresh = store.add("same prefix, new text")
-  expect_panic(() => {
-    var joining = copy store
-    joining.join(stale, fresh)
-  })
+  expect_edit_panics(store, (edit joining) => joining.join(stale, fresh))
 
   expect not store.holds(stale)
   expect_panic(() => store.slice(stale, 0, 5))
   expect_panic(() => store.trim(stale))
-  expect_panic(() => {
-    var tied = List.filled(2, stale)
-    store.sort(edit tied)
-    tied[0]
-  })
-
-  expect_panic(() => {
-    var compacting = copy store, kept = [stale]
-    compacting.compact(edit kept)
-    kept[0]
-  })
+  expect_edit_panics(List.filled(2, stale), (edit tied) => store.sort(edit tied))
+  expect_edit_panics((store, [stale]), (edit both) => both.0.compact(edit both.1))
 }
 
 test "a second walk can't keep text that the first one let go" {

@@ -1,6 +1,6 @@
 // Uses dictionaries as a user of the package.
 import twowords { Dictionary, Store, Strand }
-import ../samples { Way, colliding, compact_by, expect_panic, expect_text }
+import ../samples { Way, colliding, compact_by, expect_edit_panics, expect_panic, expect_text }
 import ./support { make_all_stale }
 
 const path = "/shop/items/1.html"
@@ -59,18 +59,12 @@ test "a strand that the store doesn't hold is refused, even if it's an entry's o
   _ = second.add(diary)
   if each(false, true) { _ = dictionary.enter_strand(first, s) }
   expect_panic(() => dictionary.look_up_strand(second, s))
-  expect_panic(() => {
-    var changing = copy dictionary
-    changing.enter_strand(second, s)
-  })
+  expect_edit_panics(dictionary, (edit changing) => changing.enter_strand(second, s))
 }
 
 fn expect_refused(column: Column, text: Str) {
   expect_panic(() => column.look_up(text))
-  expect_panic(() => {
-    var changing = copy column
-    changing.enter(text)
-  })
+  expect_edit_panics(column, (edit changing) => changing.enter(text))
 }
 
 test "with the wrong store, an entry's long text isn't taken for a new one" {
@@ -209,10 +203,7 @@ test "a dictionary that's left out has stale entries, until they're removed" {
   // The same text in the same place doesn't bring the entry back.
   again = column.store.add(alice)
   expect_panic(() => column.dictionary.look_up_strand(column.store, again))
-  expect_panic(() => {
-    var changing = copy column
-    changing.compact()
-  })
+  expect_edit_panics(column, (edit changing) => changing.compact())
 
   expect column.dictionary.remove(1)
   expect column.look_up(alice) is none

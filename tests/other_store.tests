@@ -1,7 +1,7 @@
 // Gives a store the strands of another store, as a user might by mistake.
 import random { Rng }
 import twowords { Dictionary, Store, Strand }
-import ../samples { Way, compact_by, expect_panic, expect_text, start_alike }
+import ../samples { Way, compact_by, expect_edit_panics, expect_panic, expect_text, start_alike }
 
 // `own` and `like` are the store's. `s` is from another, and has the address of `own`.
 data Mixup { store: Store, s: Strand, own: Strand, like: Strand }
@@ -30,25 +30,14 @@ test "no strand is made from another store's" {
   expect_panic(() => store.trim(s))
   expect_panic(() => store.trim_start(s))
   expect_panic(() => store.trim_end(s))
-  expect_panic(() => {
-    var changing = copy store
-    changing.lower_ascii(s)
-  })
-
-  expect_panic(() => {
-    var changing = copy store
-    changing.upper_ascii(s)
-  })
-
+  expect_edit_panics(store, (edit changing) => changing.lower_ascii(s))
+  expect_edit_panics(store, (edit changing) => changing.upper_ascii(s))
   expect_join_panics(store, own, s)
   expect_join_panics(store, s, own)
 }
 
 fn expect_join_panics(store: Store, a: Strand, b: Strand) {
-  expect_panic(() => {
-    var joining = copy store
-    joining.join(a, b)
-  })
+  expect_edit_panics(store, (edit joining) => joining.join(a, b))
 }
 
 test "another store's strand isn't compared by the text at its address" {
@@ -56,15 +45,8 @@ test "another store's strand isn't compared by the text at its address" {
   expect_panic(() => store.equals(s, like))
   expect_panic(() => store.less(s, like))
   expect_panic(() => store.compare(s, like))
-  expect_panic(() => {
-    var both = [s, like]
-    store.sort(edit both)
-  })
-
-  expect_panic(() => {
-    var both = [s, like]
-    store.sort_by(edit both, item => item)
-  })
+  expect_edit_panics([s, like], (edit both) => store.sort(edit both))
+  expect_edit_panics([s, like], (edit both) => store.sort_by(edit both, item => item))
 }
 
 test "what the two words settle needs no store" {

@@ -1,7 +1,7 @@
 // Sorts strands that aren't held, in lists that are large enough for all of std's ways to sort.
 import random
 import twowords { Store, Strand }
-import ../samples { expect_panic }
+import ../samples { expect_edit_panics }
 import ./support { make_all_stale }
 
 data Record { label: Strand, position: Int }
@@ -20,11 +20,10 @@ test "stale addresses are sorted among many ties, unless two start alike" {
   make_all_stale(edit store)
   if each(false, true) { store = Store.new() }
 
-  expect_panic(() => {
-    var more = records + [wide_street]
-    store.sort_by(edit more, record => record.label)
-    more
-  })
+  expect_edit_panics(
+    records + [wide_street],
+    (edit more) => store.sort_by(edit more, record => record.label),
+  )
 
   store.sort_by(edit records, record => record.label)
   homes = List.filled_by(300, i => i).sorted_by(house_number)
@@ -57,15 +56,6 @@ test "copies of a stale strand tie in sort_by, and sort panics for them" {
   make_all_stale(edit store)
   var copies = List.filled(each(2, 600), stale)
   store.sort_by(edit copies, s => s)
-  expect_panic(() => {
-    var sorted = copy copies
-    store.sort(edit sorted)
-    sorted
-  })
-
-  expect_panic(() => {
-    var sorted = copies + [alike]
-    store.sort_by(edit sorted, s => s)
-    sorted
-  })
+  expect_edit_panics(copies, (edit sorted) => store.sort(edit sorted))
+  expect_edit_panics(copies + [alike], (edit sorted) => store.sort_by(edit sorted, s => s))
 }
