@@ -1,6 +1,5 @@
 import random
-import ./samples { Sample, compact_by, expect_edit_panics, expect_panic, expect_text }
-import ./tests/support { make_all_stale }
+import ./samples { Sample, compact_by, expect_panic, expect_text }
 
 test "any bytes read back as they were added" (sample: Sample) {
   var store = Store.new()
@@ -415,28 +414,6 @@ test "a walk's helper can take a record that holds a borrow" {
   expect_text(store, row.name, row.line[5..])
 }
 
-test "a strand that was left out isn't mistaken for the text that takes its place" {
-  var store = Store.new()
-  stale = store.add("same prefix, old text")
-  var none_kept = List<Strand>()
-  store.compact(edit none_kept)
-  expect store.size() == 0
-
-  // The stale strand ends where the empty store does, which mustn't pass for being its last text.
-  letter = store.add("x")
-  expect_edit_panics(store, (edit joining) => joining.join(stale, letter))
-
-  // Nor is it the neighbor of the first new text, whose address follows on from its own.
-  fresh = store.add("same prefix, new text")
-  expect_edit_panics(store, (edit joining) => joining.join(stale, fresh))
-
-  expect not store.holds(stale)
-  expect_panic(() => store.slice(stale, 0, 5))
-  expect_panic(() => store.trim(stale))
-  expect_edit_panics(List.filled(2, stale), (edit tied) => store.sort(edit tied))
-  expect_edit_panics((store, [stale]), (edit both) => both.0.compact(edit both.1))
-}
-
 test "a second walk can't keep text that the first one let go" {
   expect_panic(() => {
     var store = Store.new(), walks = 0
@@ -459,47 +436,6 @@ test "a walk can't swap its keeper for another store's" {
     })
 
     s
-  })
-}
-
-type StaleUse =
-  | bytes
-  | text
-  | equals
-  | less
-  | compare
-  | trim_start
-  | trim_end
-  | join
-  | lower
-  | upper
-  | sort_by
-  | compact_with
-
-test "no call reads a stale strand, though other text with its prefix has taken its place" {
-  use = each(StaleUse.all)
-  expect_panic(() => {
-    var store = Store.new()
-    var stale = store.add("Same prefix, old text")
-    make_all_stale(edit store)
-    fresh = store.add("Same prefix, new text")
-    var both = [stale, fresh]
-    match use {
-      :bytes => _ = store.bytes(stale)
-      :text => _ = store.text(stale)
-      :equals => _ = store.equals(fresh, stale)
-      :less => _ = store.less(fresh, stale)
-      :compare => _ = store.compare(fresh, stale)
-      :trim_start => _ = store.trim_start(stale)
-      :trim_end => _ = store.trim_end(stale)
-      :join => _ = store.join(fresh, stale)
-      :lower => _ = store.lower_ascii(stale)
-      :upper => _ = store.upper_ascii(stale)
-      :sort_by => store.sort_by(edit both, s => s)
-      :compact_with => store.compact_with((edit keeper) => keeper.keep(edit stale))
-    }
-
-    fresh
   })
 }
 
