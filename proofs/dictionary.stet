@@ -112,9 +112,9 @@ spec fn Keeper.has_kept(
   earlier: Map<Int, Entry>,
   count: Int,
 ) -> Bool {
-  is_finding = start.pass is :finding(_)
-  identical(@before, start.before)
-    and (if is_finding { @pass is :finding(_) } else { identical(self, start) })
+  is_first_walk = start.is_first_walk()
+  identical(@old_store(), start.old_store())
+    and (if is_first_walk { @is_first_walk() } else { identical(self, start) })
     and entries.size == earlier.size
     and every at in 0..entries.size {
       (entry, was) = (entries.value_at(at), earlier.value_at(at))
@@ -123,12 +123,12 @@ spec fn Keeper.has_kept(
         and entry.hash == was.hash
         and entry.is_right()
         and (at >= count
-          or @before.holds(was.strand)
-          or (not is_finding and @store.holds(was.strand)))
-        and if is_finding or at >= count {
+          or @old_store().holds(was.strand)
+          or (not is_first_walk and @new_store().holds(was.strand)))
+        and if is_first_walk or at >= count {
           entry.strand == was.strand
         } else {
-          if @before.reads(was.strand, was.text) { @store.reads(entry.strand, was.text) }
+          if @old_store().reads(was.strand, was.text) { @new_store().reads(entry.strand, was.text) }
         }
     }
 }

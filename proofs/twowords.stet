@@ -43,15 +43,15 @@ fn compact_by_walk(edit store: Store, edit strands: [Strand]) {
     spec start = keeper
     spec unvisited = strands
     for at in 0..strands.size {
-      invariant if start.pass is :finding(_) {
-        keeper.pass is :finding(_)
+      invariant if start.is_first_walk() {
+        keeper.is_first_walk()
           and strands == unvisited
-          and identical(keeper.before, start.before)
-          and start.before.holds_all(strands[..at])
+          and identical(keeper.old_store(), start.old_store())
+          and start.old_store().holds_all(strands[..at])
       } else {
         identical(keeper, start) and every i in 0..at {
-          if start.before.holds(unvisited[i]) {
-            start.store.reads(strands[i], start.before.text_of(unvisited[i]))
+          if start.old_store().holds(unvisited[i]) {
+            start.new_store().reads(strands[i], start.old_store().text_of(unvisited[i]))
           }
         }
       }
