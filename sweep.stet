@@ -56,7 +56,7 @@ fn Store.sweep(edit self, edit strands: [Strand]) {
       any j in 0..i { has_address(strands[places[j].position], new_base + at) }
     }
 
-    ahead = places[min(i + lookahead, places.size - 1)]
+    ahead = places[min(i + scanning.lookahead, places.size - 1)]
     strands.prefetch(ahead.position)
     @buffer.bytes().prefetch(ahead.start)
 
@@ -128,17 +128,17 @@ fn Store.places_of(self, strands: [Strand]) -> List<Place> {
   claim @holds_range(strands, 0, strands.size)
 
   blank = Place { start: 0, position: 0 }
-  if strands.size <= part_size {
-    var places = List.filled(count_long(strands), blank)
+  if strands.size <= scanning.part_size {
+    var places = List.filled(scanning.count_long(strands), blank)
     @find_places(strands, 0, strands.size, edit places)
     return places
   }
 
   var total = 0, bounds: List<Int> = [0]
-  for i, count in count_long_in_parts(strands) {
+  for i, count in scanning.count_long_in_parts(strands) {
     invariant bounds.size == i + 1 and total == bounds[i]
     invariant every k in 0..i + 1 {
-      bounds[k] == @places_in(strands, 0, part_edge(k, strands.size)).size
+      bounds[k] == @places_in(strands, 0, scanning.part_edge(k, strands.size)).size
     }
 
     total += count
@@ -147,10 +147,10 @@ fn Store.places_of(self, strands: [Strand]) -> List<Place> {
 
   var places = List.filled(total, blank)
   parallel.parts(edit places, bounds, (i, edit part) => {
-    invariant places[..bounds[i]] == @places_in(strands, 0, part_edge(i, strands.size))
-    invariant @holds_range(strands, 0, part_edge(i, strands.size))
+    invariant places[..bounds[i]] == @places_in(strands, 0, scanning.part_edge(i, strands.size))
+    invariant @holds_range(strands, 0, scanning.part_edge(i, strands.size))
 
-    (from, to) = (part_edge(i, strands.size), part_edge(i + 1, strands.size))
+    (from, to) = (scanning.part_edge(i, strands.size), scanning.part_edge(i + 1, strands.size))
     proof places_adjoin(self, strands, from, to)
     @find_places(strands, from, to, edit part)
   })

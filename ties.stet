@@ -2,59 +2,15 @@
 
 part of twowords
 
-// A list is shared among the cores in parts of about this size.
-const part_size = 1 << 14
-
 // Up to this many strands are sorted by comparing them.
 const max_compared_size = 24
-
-// Text is asked for this many strands ahead of where it's needed.
-const lookahead = 32
-
-fn has_long(strands: [Strand]) -> Bool {
-  claim result == not strands.all(s => s.is_inline())
-
-  if strands.size <= part_size { return count_long(strands) > 0 }
-  counts = count_long_in_parts(strands)
-  prove every i in 0..strands.size { strands[i].is_inline() or counts[i / part_size] > 0 }
-
-  counts.any(count => count > 0)
-}
-
-// Where a part of a list starts.
-inline fn part_edge(part: Size, size: Size) -> Size {
-  if part > size / part_size { size } else { part * part_size }
-}
-
-fn count_long_in_parts(strands: [Strand]) -> List<Size> {
-  claim result.size == strands.size.ceil_div(part_size)
-  claim every i in 0..result.size {
-    result[i] == long_count(strands[part_edge(i, strands.size)..part_edge(i + 1, strands.size)])
-  }
-
-  parallel.filled_by(
-    strands.size.ceil_div(part_size),
-    i => count_long(strands[part_edge(i, strands.size)..part_edge(i + 1, strands.size)]),
-  )
-}
-
-simd fn count_long(strands: [Strand]) -> Size {
-  claim result == long_count(strands)
-
-  var count = 0
-  for s in strands { count += Int(not s.is_inline()) }
-
-  count
-}
-
-spec fn long_count(strands: [Strand]) -> Int { strands.count(s => not s.is_inline()) }
 
 // Puts strands in byte order, given that they're in the order of their words.
 fn Store.break_ties(self, edit strands: [Strand]) {
   proved require radix.is_sorted(strands)
   claim @has_sorted(strands, old strands)
 
-  if strands.size <= part_size { return @break_ties_in_part(edit strands) }
+  if strands.size <= scanning.part_size { return @break_ties_in_part(edit strands) }
 
   bounds = part_bounds(strands)
   parallel.parts(edit strands, bounds, (_i, edit part) => {
@@ -75,7 +31,7 @@ fn part_bounds(strands: [Strand]) -> List<Int> {
   claim every bound in result { is_between_runs(strands, bound) }
 
   var bounds: List<Int> = [0]
-  for at in part_size..strands.size by part_size {
+  for at in scanning.part_size..strands.size by scanning.part_size {
     bounds.push(strands.partition_point(s => s.prefix() < strands[at].prefix()))
   }
 
@@ -139,7 +95,7 @@ inline fn run_around(strands: [Strand], i: Size, from: Size) -> (Size, Size) {
 
 // An inline strand asks for nothing new, which is quicker than a branch.
 inline fn Store.prefetch_ahead(self, strands: [Strand], i: Int) {
-  s = strands[min(i + lookahead, strands.size - 1)]
+  s = strands[min(i + scanning.lookahead, strands.size - 1)]
   @buffer.bytes().prefetch(if s.is_inline() { 0 } else { s.address() -% @base })
 }
 
@@ -160,7 +116,7 @@ inline fn Store.sort_run(self, edit strands: [Strand]) {
 
   @sort_by_text(edit strands[shorts..], 4, 2 * u64(strands.size).bit_width())
   proof shuffles.reorders_part(strands, parted, shorts, strands.size)
-  if shorts > 0 { @merge(edit strands, shorts) }
+  if shorts > 0 { @merge_sorted_groups(edit strands, shorts) }
 }
 
 // Returns how many there are. They stay in their order.
@@ -188,7 +144,7 @@ inline fn put_short_ones_first(edit strands: [Strand]) -> Size {
 }
 
 // Merges some sorted inline strands with the sorted long ones that follow them.
-inline fn Store.merge(self, edit strands: [Strand], short_count: Size) {
+inline fn Store.merge_sorted_groups(self, edit strands: [Strand], short_count: Size) {
   proved require are_parted(strands, short_count, strands.size)
   spec all_shorts = (old strands)[..short_count]
   spec are_sorted =
@@ -255,12 +211,12 @@ inline fn Store.insertion_sort(self, edit strands: [Strand]) {
     invariant is_permutation(strands, old strands)
     invariant if @holds_all(old strands) { @is_sorted(strands[..min(i, strands.size)]) }
 
-    @insert(edit strands, i)
+    @insertion_sort_step(edit strands, i)
   }
 }
 
 // Moves a strand back to its place among those before it.
-inline fn Store.insert(self, edit strands: [Strand], from: Size) {
+inline fn Store.insertion_sort_step(self, edit strands: [Strand], from: Size) {
   require from < strands.size
   claim is_permutation(strands, old strands)
   claim if @holds_all(old strands) and @is_sorted((old strands)[..from]) {

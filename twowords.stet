@@ -16,6 +16,7 @@ import ./hashes
 import ./lanes
 import ./proofs/shuffles
 import ./radix { Words }
+import ./scanning
 import ./strand
 import ./survivors { Marks, Moves }
 
@@ -274,7 +275,7 @@ pub fn Store.sort(self, edit strands: [Strand]) {
   claim never uses buffer.touch except [Store.stored, Store.prefetch_ahead]
 
   // This is byte order, apart from runs that share a prefix and have a long strand in them.
-  has_ties = has_long(strands)
+  has_ties = scanning.has_long(strands)
   radix.sort(edit strands)
   proof if not has_ties { short_ones_are_sorted(self, strands) }
   if has_ties { @break_ties(edit strands) }

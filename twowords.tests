@@ -315,7 +315,7 @@ test "text that sheds one strand at each level is sorted, after the levels run o
 
 test "a run of one prefix can span the parts that the cores share" {
   set_time_limit(120s)
-  expect_sorted(List.filled_by(part_size + 100, i => {
+  expect_sorted(List.filled_by(scanning.part_size + 100, i => {
     n = i * 7919 % 10_007
     concat([if i % 100 == 0 { "same, and long " } else if i % 5 == 0 { "same" } else { "" }, "{n}"])
   }))
@@ -380,7 +380,7 @@ test "compacting a list gives just what a walk over it does" (spans: List<(u8, u
 test "a list that's shared among the cores is compacted in the same way" {
   var store = Store.new()
   whole = store.add(List.filled_by(3000, i => u8.wrap(i * 7)))
-  var strands = List.filled(part_size + 100, Strand.empty())
+  var strands = List.filled(scanning.part_size + 100, Strand.empty())
   for i in 0..strands.size by 97 { strands[i] = store.slice(whole, i % 2900, i % 2900 + 14) }
   expect_same_as_walk(store, strands)
 }

@@ -41,7 +41,7 @@ spec fn Store.place_of(self, s: Strand, position: Size) -> Place {
 // The places of the long strands in `from..to`.
 spec fn Store.places_in(self, strands: [Strand], from: Size, to: Size) -> [Place] {
   require from <= to <= strands.size
-  claim result.size == long_count(strands[from..to])
+  claim result.size == scanning.long_count(strands[from..to])
   decreases to
 
   if to == from { return [] }
