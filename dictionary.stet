@@ -9,9 +9,6 @@ const column_lookahead = 2048
 // claims, it also has the text that was entered.
 type Entry { strand: Strand, hash: u32, text: ProofOnly<List<u8>> }
 
-// The numbers `first..=last`.
-type Span { first: Int, last: Int }
-
 // Gives each distinct text a number, counting from 0. Its long texts are in a store, so always use
 // it with the same one.
 pub type Dictionary {
@@ -21,23 +18,21 @@ pub type Dictionary {
   // The position of each entry in that map, by the hash of its text.
   index: Index,
 
-  // These cover every entry's number, from lowest to highest. They leave out those that were taken
-  // back, so that none is tried twice. Until then, there's just one.
-  spans: List<Span>,
+  // The numbers that `take_back` has to try.
+  spans: Spans,
   next_number: Int,
 }
   claim @next_number >= 0
   claim every number, entry in @entries { 0 <= number < @next_number and entry.is_right() }
   claim is_index_of(@index, @entries)
-  claim are_in_order(@spans, @next_number)
-    and every number, _ in @entries { covers(@spans, number) }
+  claim @spans.are_below(@next_number) and every number, _ in @entries { @spans.covers(number) }
   // A number never comes to stand for another text.
   claim every pub method { @follows(old self) }
 
 pub fn Dictionary.new() -> Dictionary {
   claim result.size() == 0 and result.next_number == 0
 
-  Dictionary { entries: Map(), index: Index.new(), spans: [], next_number: 0 }
+  Dictionary { entries: Map(), index: Index.new(), spans: Spans.new(), next_number: 0 }
 }
 
 // The number of entries.
@@ -137,15 +132,15 @@ pub fn Dictionary.take_back(edit self, from: Int) -> ignorable Size {
   claim if from <= 0 { @size() == 0 }
 
   size_before = @size()
-  while @spans.last() is some(span) and span.last >= from {
-    decreases (@spans.size, if @spans.last() is some(top) { top.last - top.first } else { 0 })
+  while @spans.highest() is some(highest) and highest >= from {
+    decreases if @spans.highest() is some(top) { top - from + 1 } else { 0 }
     invariant every number, entry in @entries { identical((old @entries).get(number), some(entry)) }
     invariant every number, _ in old @entries { number >= from or @entries.has(number) }
     invariant size_before - @size() + @entries.count((number, _) => number >= from)
       == (old @entries).count((number, _) => number >= from)
 
-    @remove(span.last)
-    if span.first < span.last { @spans[@spans.size - 1].last -= 1 } else { _ = @spans.pop() }
+    @remove(highest)
+    @spans.drop_highest()
   }
 
   size_before - @size()
@@ -244,23 +239,17 @@ fn Dictionary.insert(edit self, entry: Entry) -> Int {
   proved require entry.is_right()
   claim @adds_to(old self, result) and identical(@entries.get(result), some(entry))
 
-  // Removing entries can leave spans with none. Once most are like that, they're all made afresh.
-  if @spans.size > 2 * @entries.size + 1 {
-    @spans = @numbers().map(other => Span { first: other, last: other })
-  }
-
+  @rebuild_spans_if_mostly_unused()
   number = @next_number
   @next_number += 1
-  add_highest(edit @spans, number)
+  @spans.add_highest(number)
   @entries[number] = entry
   @index.add(Slot { hash: entry.hash, position: u32(@entries.size - 1) })
   number
 }
 
-inline fn add_highest(edit spans: List<Span>, number: Int) {
-  if spans.last() is some(span) and span.last + 1 == number {
-    spans[spans.size - 1].last = number
-  } else {
-    spans.push(Span { first: number, last: number })
-  }
+// Keeps spans that have no entries from piling up. Only a new entry can add a span, so it's enough
+// to do this before each one.
+inline fn Dictionary.rebuild_spans_if_mostly_unused(edit self) {
+  if @spans.count() > 2 * @entries.size + 1 { @spans = Spans.one_for_each(@numbers()) }
 }

@@ -17,6 +17,7 @@ import ./lanes
 import ./proofs/shuffles
 import ./radix { Words }
 import ./scanning
+import ./spans { Spans }
 import ./strand
 import ./survivors { Marks, Moves }
 

@@ -17,17 +17,6 @@ spec fn is_index_of(index: Index, entries: Map<Int, Entry>) -> Bool {
     }
 }
 
-// Whether no span is empty, and each ends before the later ones start and before `end`.
-spec fn are_in_order(spans: [Span], end: Int) -> Bool {
-  every j, span in spans {
-    span.first <= span.last < end and every i in 0..j { spans[i].last < span.first }
-  }
-}
-
-spec fn covers(spans: [Span], number: Int) -> Bool {
-  any span in spans { span.first <= number <= span.last }
-}
-
 // Whether there's an entry with this number, and it was entered with this text.
 pub spec fn Dictionary.stands_for(self, number: Int, text: [u8]) -> Bool {
   @entries.get(number) is some(entry) and entry.text == text
