@@ -1,4 +1,5 @@
 import ./samples { colliding }
+import ./tests/support { wiping_word }
 
 fn of_any(text: [u8]) -> u32 {
   if text.size <= 12 { of_short(strand.pack(text)) } else { of_long(text) }
@@ -24,9 +25,10 @@ test "texts that start and end alike are spread as if at random" {
   expect homes.size > 1550
 }
 
-// The counter may be before or after the run, in its block or in another.
+// The counter may be before or after the run, in its chunk or in another.
 test "a counter counts beside any run of eight bytes" (drawn: u64, places: (u8, u8), padding: u8) {
-  words = [drawn, 0, u64.max_value(), spread, ~spread, factors[0], ~factors[0]]
+  factor = Place.start.first_factor
+  words = [drawn, 0, u64.max_value(), spread, ~spread, factor, ~factor]
   size = 12 + Int(padding) % 60
   (run_at, counter_at) = (Int(places.0) % (size / 8) * 8, Int(places.1) % size)
   for word in words {
@@ -41,10 +43,9 @@ test "a counter counts beside any run of eight bytes" (drawn: u64, places: (u8, 
   }
 }
 
-test "a counter isn't lost beside these eight bytes" {
-  run: u64 = 0xa076_1d64_78bd_642f
+test "a counter isn't lost beside the word that once wiped it out" {
   padding = "x".repeat(each(0, 1, 4, 36, 88))
-  start = if padding.is_empty() { run.be_bytes() } else { run.le_bytes() }
+  start = if padding.is_empty() { wiping_word.be_bytes() } else { wiping_word.le_bytes() }
   var homes = Set<u32>()
   for i in 0..2048 {
     homes.add(of_any(concat([start, u32(i).be_bytes(), padding])) & 4095)

@@ -3,6 +3,9 @@
 const ones: u64 = 0x0101_0101_0101_0101
 internal const top_bits: u64 = 0x8080_8080_8080_8080
 
+// Long text is compared and hashed in chunks of two words.
+internal const chunk_size = 16
+
 internal type Case = lower | upper
 
 // Flags the bytes in `low..=high`. The top bits are cleared first, so no sum carries into the next
@@ -39,20 +42,24 @@ internal inline fn to_case(word: u64, case: Case) -> u64 {
   word ^ (wrong >> 2)  // The cases differ by 0x20.
 }
 
+// Whether a text can be covered by a chunk at its start, one in its middle and one at its end,
+// which may overlap. Most long labels can.
+internal inline fn fits_three_chunks(size: Size) -> Bool { chunk_size <= size <= 3 * chunk_size }
+
 // The same as `a == b`, but for the usual sizes of long labels it has no loop or call.
 internal inline fn are_equal(a: [u8], b: [u8]) -> Bool {
   require a.size == b.size
   claim result == (a == b)
 
-  if b.size < 16 or b.size > 48 { return a == b }
-  last = b.size - 16
+  if not fits_three_chunks(b.size) { return a == b }
+  last = b.size - chunk_size
   (difference(a, b, 0) | difference(a, b, last / 2) | difference(a, b, last)) == 0
 }
 
-// Returns zero if these sixteen bytes are the same in both.
+// Returns zero if this chunk is the same in both.
 inline fn difference(a: [u8], b: [u8], at: Int) -> u64 {
-  require a.size == b.size, 0 <= at <= a.size - 16
-  claim (result == 0) == every i in at..at + 16 { a[i] == b[i] }
+  require a.size == b.size, 0 <= at <= a.size - chunk_size
+  claim (result == 0) == every i in at..at + chunk_size { a[i] == b[i] }
 
   (a.load_le64(at) ^ b.load_le64(at)) | (a.load_le64(at + 8) ^ b.load_le64(at + 8))
 }

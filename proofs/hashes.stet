@@ -2,6 +2,25 @@
 
 part of hashes
 
+proof fn mixing_loses_nothing(shared: u64, a: u64, b: u64, place: Place) {
+  require a != b
+  claim mix_two_words(shared, a, place) != mix_two_words(shared, b, place)
+  claim mix_two_words(a, shared, place) != mix_two_words(b, shared, place)
+
+  spec as_first = scramble(shared, place.first_factor, place.first_turn)
+  spec as_second = scramble(shared, place.second_factor, place.second_turn)
+  stay_different(a, b, place.first_factor, place.first_turn, as_second)
+  stay_different(a, b, place.second_factor, place.second_turn, as_first)
+}
+
+proof fn chaining_loses_nothing(shared: u64, a: u64, b: u64) {
+  require a != b
+  claim chain(shared, a) != chain(shared, b) and chain(a, shared) != chain(b, shared)
+
+  stay_different(a, b, spread, 32, shared)
+  xors_differ(a, b, scramble(shared, spread, 32))
+}
+
 // Two words still differ after they're multiplied, turned and mixed with a third.
 proof fn stay_different(a: u64, b: u64, factor: u64, turn: Int, other: u64) {
   require a != b, factor % 2 == 1, 0 <= turn < 64

@@ -2,7 +2,7 @@
 // don't grow, and many minutes if they do, so the time limit suits any machine.
 import codec
 import twowords { Dictionary, Store }
-import ../tests/support { make_all_stale }
+import ../tests/support { make_all_stale, wiping_word }
 
 const count = 1_000_000
 
@@ -122,9 +122,8 @@ fn main() {
     for window in [1000, 262_000] { come_and_go("x".repeat(margin), window) }
   }
 
-  start: u64 = 0xa076_1d64_78bd_642f
-  count_after(start.be_bytes(), 0)
-  for padding in [1, 4, 36, 88] { count_after(start.le_bytes(), padding) }
+  count_after(wiping_word.be_bytes(), 0)
+  for padding in [1, 4, 36, 88] { count_after(wiping_word.le_bytes(), padding) }
 
   enter_one_text_again()
   take_back_one_by_one()
