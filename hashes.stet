@@ -72,13 +72,13 @@ simd fn mix_by_loop(text: [u8]) -> u64 {
 }
 
 // Makes one word of the two in a chunk.
-inline fn mix_two_words(first: u64, second: u64, place: Place) -> u64 {
+internal inline fn mix_two_words(first: u64, second: u64, place: Place) -> u64 {
   scramble(first, place.first_factor, place.first_turn)
     ^ scramble(second, place.second_factor, place.second_turn)
 }
 
 // Mixes one more word into all that came before it.
-inline fn chain(earlier: u64, later: u64) -> u64 { scramble(earlier, spread, 32) ^ later }
+internal inline fn chain(earlier: u64, later: u64) -> u64 { scramble(earlier, spread, 32) ^ later }
 
 // Spreads the bits of one word. In a product, a bit only affects those above it, so a word's top
 // byte stays at the top, where another word's could cancel it. Turning the product moves it away.
@@ -93,16 +93,4 @@ inline fn scramble(word: u64, factor: u64, turn: Int) -> u64 {
 inline fn finish(state: u64) -> u32 {
   folded = state.mul_high(spread) ^ (state *% spread)
   u32((folded *% spread) >> 32)
-}
-
-// Whatever two texts share in one word, any difference in the other gets through.
-pub proof fn each_word_counts(shared: u64, a: u64, b: u64, place: Place) {
-  require a != b
-  claim mix_two_words(shared, a, place) != mix_two_words(shared, b, place)
-  claim mix_two_words(a, shared, place) != mix_two_words(b, shared, place)
-  claim chain(shared, a) != chain(shared, b)
-  claim chain(a, shared) != chain(b, shared)
-
-  mixing_loses_nothing(shared, a, b, place)
-  chaining_loses_nothing(shared, a, b)
 }

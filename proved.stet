@@ -1,7 +1,12 @@
 // Rules about several calls, in a caller's words. The claims on each call are about calls that
 // return, so these also say that a strand which the store holds never makes one panic.
+//
+// Nothing calls these functions. They're here to be proved, and README.md names them by rule.
 import ./twowords { Dictionary, Order, Store, Strand, TooLong }
+import ./hashes
 import ./strand
+
+// Strands
 
 // Two texts compare as their bytes do, whatever else is in the store.
 pub fn comparing_is_byte_order(edit store: Store, a: [u8], b: [u8]) -> Bool fails TooLong {
@@ -102,6 +107,8 @@ pub fn changing_case_never_panics(edit store: Store, s: Strand, is_lower: Bool) 
   if is_lower { store.lower_ascii(s) } else { store.upper_ascii(s) }
 }
 
+// Compacting
+
 // What a caller reads is the same after a compaction. A long strand that was left out can't be
 // read, even once new text has taken its place.
 pub fn compacting_is_safe(edit store: Store, kept: Strand, dropped: Strand, later: [u8]) -> Bool
@@ -115,6 +122,36 @@ pub fn compacting_is_safe(edit store: Store, kept: Strand, dropped: Strand, late
   _ = store.add(later)
   store.bytes(strands[0]) == text and not store.holds(dropped)
 }
+
+// A walk over a list only returns if the store holds every strand, and each then has its old text.
+// `compact_with` can't claim this itself, since it doesn't know where its closure's strands are.
+pub fn a_walk_keeps_each_text(edit store: Store, edit strands: [Strand]) {
+  claim (old store).holds_all(old strands)
+  claim every i, s in old strands { store.reads(strands[i], (old store).text_of(s)) }
+
+  store.compact_with((edit keeper) => {
+    spec start = keeper
+    spec unvisited = strands
+    for at in 0..strands.size {
+      invariant if start.is_first_walk() {
+        keeper.is_first_walk()
+          and strands == unvisited
+          and identical(keeper.old_store(), start.old_store())
+          and start.old_store().holds_all(strands[..at])
+      } else {
+        identical(keeper, start) and every i in 0..at {
+          if start.old_store().holds(unvisited[i]) {
+            start.new_store().reads(strands[i], start.old_store().text_of(unvisited[i]))
+          }
+        }
+      }
+
+      keeper.keep(edit strands[at])
+    }
+  })
+}
+
+// Dictionaries
 
 // A dictionary's own store never misreads it, however much is added to that store.
 pub proof fn own_store_reads_a_dictionary(dictionary: Dictionary, earlier: Store, later: Store) {
@@ -199,4 +236,50 @@ pub fn looking_up_never_panics(dictionary: Dictionary, store: Store, text: [u8])
   claim never panics
 
   dictionary.look_up(store, text)
+}
+
+// A dictionary that's kept has the same numbers and texts, and the new store holds them all.
+pub fn a_kept_dictionary_keeps_its_entries(edit store: Store, edit dictionary: Dictionary) {
+  proved require dictionary.belongs_to(store)
+  claim dictionary.is_held_by(store) and dictionary.size() == (old dictionary).size()
+  claim dictionary.follows(old dictionary) and (old dictionary).follows(dictionary)
+  claim if (old dictionary).is_distinct() { dictionary.is_distinct() }
+
+  store.compact_with((edit keeper) => keeper.keep_dictionary(edit dictionary))
+}
+
+// Whichever store a dictionary is from, keeping it only returns if this one holds every entry.
+pub fn keeping_refuses_an_entry_that_is_not_held(edit store: Store, edit dictionary: Dictionary) {
+  claim every number: Int {
+    if (old dictionary).get(number) is some(s) { (old store).holds(s) }
+  }
+
+  store.compact_with((edit keeper) => keeper.keep_dictionary(edit dictionary))
+}
+
+// A dictionary that's left out still belongs to its store, since all its long entries are stale.
+pub fn a_dictionary_that_is_left_out_goes_stale(
+  edit store: Store,
+  dictionary: Dictionary,
+  edit strands: [Strand],
+) {
+  proved require dictionary.belongs_to(store)
+  claim dictionary.belongs_to(store)
+  claim every number: Int {
+    if dictionary.get(number) is some(s) { store.holds(s) == s.is_inline() }
+  }
+
+  store.compact(edit strands)
+}
+
+// Whatever two texts share in one word, any difference in the other gets through.
+pub proof fn each_word_counts_in_a_hash(shared: u64, a: u64, b: u64, place: hashes.Place) {
+  require a != b
+  claim hashes.mix_two_words(shared, a, place) != hashes.mix_two_words(shared, b, place)
+  claim hashes.mix_two_words(a, shared, place) != hashes.mix_two_words(b, shared, place)
+  claim hashes.chain(shared, a) != hashes.chain(shared, b)
+  claim hashes.chain(a, shared) != hashes.chain(b, shared)
+
+  hashes.mixing_loses_nothing(shared, a, b, place)
+  hashes.chaining_loses_nothing(shared, a, b)
 }

@@ -1,8 +1,8 @@
-// The lemmas for proving that every word counts.
+// The lemmas for proving `each_word_counts_in_a_hash`, in proved.stet.
 
 part of hashes
 
-proof fn mixing_loses_nothing(shared: u64, a: u64, b: u64, place: Place) {
+internal proof fn mixing_loses_nothing(shared: u64, a: u64, b: u64, place: Place) {
   require a != b
   claim mix_two_words(shared, a, place) != mix_two_words(shared, b, place)
   claim mix_two_words(a, shared, place) != mix_two_words(b, shared, place)
@@ -13,7 +13,7 @@ proof fn mixing_loses_nothing(shared: u64, a: u64, b: u64, place: Place) {
   stay_different(a, b, place.second_factor, place.second_turn, as_first)
 }
 
-proof fn chaining_loses_nothing(shared: u64, a: u64, b: u64) {
+internal proof fn chaining_loses_nothing(shared: u64, a: u64, b: u64) {
   require a != b
   claim chain(shared, a) != chain(shared, b) and chain(a, shared) != chain(b, shared)
 

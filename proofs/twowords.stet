@@ -32,31 +32,3 @@ proof fn longer_text_order(long: [u8], short: [u8]) {
   require short.size <= 12 < long.size
   claim (long < short) == (long[..12] < short)
 }
-
-// A whole compaction by a walk, for a walk over a list. `compact_with` can't make this claim
-// itself, since it doesn't know where its closure's strands are.
-fn compact_by_walk(edit store: Store, edit strands: [Strand]) {
-  claim (old store).holds_all(old strands)
-  claim every i, s in old strands { store.reads(strands[i], (old store).text_of(s)) }
-
-  store.compact_with((edit keeper) => {
-    spec start = keeper
-    spec unvisited = strands
-    for at in 0..strands.size {
-      invariant if start.is_first_walk() {
-        keeper.is_first_walk()
-          and strands == unvisited
-          and identical(keeper.old_store(), start.old_store())
-          and start.old_store().holds_all(strands[..at])
-      } else {
-        identical(keeper, start) and every i in 0..at {
-          if start.old_store().holds(unvisited[i]) {
-            start.new_store().reads(strands[i], start.old_store().text_of(unvisited[i]))
-          }
-        }
-      }
-
-      keeper.keep(edit strands[at])
-    }
-  })
-}
