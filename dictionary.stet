@@ -133,7 +133,7 @@ pub fn Dictionary.take_back(edit self, from: Int) -> ignorable Size {
 
   size_before = @size()
   while @spans.highest() is some(highest) and highest >= from {
-    decreases if @spans.highest() is some(top) { top - from + 1 } else { 0 }
+    decreases (@spans.count(), if @spans.highest() is some(top) { top - from } else { 0 })
     invariant every number, entry in @entries { identical((old @entries).get(number), some(entry)) }
     invariant every number, _ in old @entries { number >= from or @entries.has(number) }
     invariant size_before - @size() + @entries.count((number, _) => number >= from)

@@ -52,7 +52,7 @@ internal inline fn Spans.add_highest(edit self, number: Int) {
 
 // Stops covering the highest number.
 internal inline fn Spans.drop_highest(edit self) {
-  proved require @highest() is not none
+  require @count() > 0
 
   edit top = @list[@list.size - 1]
   if top.first < top.last { top.last -= 1 } else { _ = @list.pop() }
