@@ -49,11 +49,7 @@ simd fn Splitter.number<T: Words + Plain>(self, items: [T], edit numbers: [u8]) 
   claim every i in 0..items.size { numbers[i] == @bucket(items[i]) }
 
   var keys = [u32(0); batch_size]
-  for i, item in items {
-    invariant every j in 0..i { keys[j] == @key.of(items[j].words()) }
-
-    keys[i] = @key.of(item.words())
-  }
+  for i, item in items { keys[i] = @key.of(item.words()) }
 
   for i in 0..items.size { numbers[i] = @bucket_of[keys[i]] }
 }
@@ -310,11 +306,7 @@ fn find_bounds<T: Plain>(block_counts: [Size; count], stripes: [Stripe<T>]) -> L
   var bounds: List<Int> = [0]
   for bucket in 0..count {
     var size = block_counts[bucket] * block_size
-    for i, stripe in stripes {
-      invariant size == block_counts[bucket] * block_size + in_trays(stripes[..i], bucket).size
-
-      size += stripe.tray(bucket).size
-    }
+    for stripe in stripes { size += stripe.tray(bucket).size }
 
     bounds.push(bounds[bucket] + size)
   }

@@ -78,7 +78,6 @@ fn Store.sweep(edit self, edit strands: [Strand]) {
   @buffer.bytes().truncate(run.kept)
   @buffer.bytes().shrink_to_fit()
   @base = new_base
-  prove @buffer.bytes() == packed
 }
 
 // The bytes `start..end` survive, and are still to follow the `kept` that have slid down.

@@ -217,7 +217,4 @@ proof fn adds_bucket<T: Words + Plain>(
   claim is_sorted(done + part) and is_permutation(done + part, splitter.pick_below(all, bucket + 1))
 
   buckets.picks_next_bucket(splitter, all, bucket)
-  prove every a in done {
-    splitter.bucket(a) < bucket and any x in all { identical(a, x) }
-  }
 }

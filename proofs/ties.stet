@@ -246,8 +246,8 @@ proof fn excerpts_give_order(a: Excerpt, b: Excerpt, a_text: [u8], b_text: [u8],
     radix.value(a) <= radix.value(b)
   claim if a.ties_with(b) { share(a_text, b_text, from + 8) } else { a_text <= b_text }
 
+  // The texts agree until their excerpts differ or one of them ends, and that's what orders them.
   same = first_difference(a.bytes, b.bytes)
-
   end = min(from + same, min(a_text.size, b_text.size))
   less_past(a_text, b_text, end)
 }
